@@ -1,0 +1,3 @@
+# downprune
+
+Chooses a small set of satellite download files that still contains every good frame.

@@ -1,0 +1,26 @@
+// downprune ARCHIVE
+import cli
+import io
+import printf
+import system
+import ./satellites
+
+// Finds the downloads in an archive whose good frames are all in other files.
+data Options { archive: cli.File }
+
+Options is cli.Cli { archive as "ARCHIVE" }
+
+fn complain(exit_code: u8, message: Str) -> u8 {
+  io.report(exit_code, "downprune: {system.unquoted_line(message)}")
+}
+
+fn main() -> u8 {
+  options = cli.read<Options>("downprune") catch e { return cli.report(e) }
+  text = io.Folder.open_to_read(options.archive.path()).read_text("satellites.csv") catch e {
+    return complain(2, e.unquoted())
+  }
+
+  known = satellites.parse(text) catch e { return complain(2, "satellites.csv: {e}") }
+  for satellite in known { Console.print(printf.replace_control_chars(satellite.name)) }
+  0
+}
