@@ -1,0 +1,69 @@
+const header = "satellite,counter,time,status,offset,length\n"
+
+const known: List<Satellite> = [
+  Satellite { name: "A", wraps_at: 256, frame_interval: 1_000_000_000, tolerance: 2s },
+  Satellite { name: "B", wraps_at: 1000, frame_interval: 1_000_000_000, tolerance: 2s },
+]
+
+// What's wrong with these rows, as the index of a download of 8 bytes.
+fn complaint(rows: Str) -> Text {
+  _ = parse(header + rows, known, 8) catch e { return "{e}" }
+  "accepted"
+}
+
+test "only the good frames are returned" {
+  rows = """
+    B,999,1970-01-01T01:00:01.5+01:00,good,0,4
+    ???,-1,never,damaged,4,4
+    ,,,damaged,,
+    A,0,1970-01-01T00:00:03Z,good,10,6
+    """
+  expect parse(header + rows, known, 16) == [
+    Entry { satellite: 1, counter: 999, time: Moment.from_ms(1500), offset: 0, length: 4 },
+    Entry { satellite: 0, counter: 0, time: Moment.from_ms(3000), offset: 10, length: 6 },
+  ]
+}
+
+test "columns may come in any order, among others" {
+  text =
+    "snr,length,offset,status,time,counter,satellite\r\n9,8,0,good,1970-01-01T00:00:00Z,7,A\r\n"
+  expect parse(text, known, 8)
+    == [Entry { satellite: 0, counter: 7, time: Moment.epoch(), offset: 0, length: 8 }]
+}
+
+test "a good frame's row has to be sound" {
+  at = "2027-01-07T12:00:00Z"
+  for (row, mistake) in [
+    ("C,1,{at},good,0,8", Mistake.unknown_satellite),
+    ("A,256,{at},good,0,8", Mistake.bad_counter),
+    ("A,-1,{at},good,0,8", Mistake.bad_counter),
+    ("A,1,noon,good,0,8", Mistake.bad_time),
+    ("A,1,{at},good,,8", Mistake.bad_place),
+    ("A,1,{at},good,8,0", Mistake.bad_place),
+    ("A,1,{at},good,0,99999999999999999999", Mistake.bad_place),
+    ("A,1,{at},good,1,8", Mistake.past_end),
+  ] {
+    expect complaint(row) == "line 2: {mistake.message}"
+  }
+}
+
+test "an unknown status isn't taken for damage" {
+  expect complaint("A,1,2027-01-07T12:00:00Z,ok,0,8").starts_with("status: ")
+}
+
+test "an index has to reach the end of its download" {
+  frame = "A,1,2027-01-07T12:00:00Z,good,0,7\n"
+  expect complaint("") == "it leaves out the download's last 8 bytes"
+  expect complaint(frame) == "it leaves out the download's last 1 byte"
+  expect complaint(frame + ",,,damaged,7,1") == "accepted"
+  expect complaint(frame + ",,,damaged,7,7") == "accepted"
+}
+
+test "a damaged index never names bytes outside its download" (position: u8, new_byte: u8?) {
+  var bytes =
+    concat([header, "A,1,2027-01-07T12:00:00Z,good,0,4\nB,2,2027-01-07T12:00:01Z,good,4,4"])
+  at = Int(position) % bytes.size
+  if new_byte is some(byte) { bytes[at] = byte } else { bytes.truncate(at) }
+  entries = parse(bytes.utf8_lossy(), known, 8) catch _ { return }
+  expect entries.size == 2 and entries.all(entry => entry.offset + entry.length <= 8)
+}
