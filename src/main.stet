@@ -3,6 +3,7 @@ import cli
 import io
 import printf
 import system
+import ./archive
 import ./satellites
 
 // Finds the downloads in an archive whose good frames are all in other files.
@@ -16,11 +17,17 @@ fn complain(exit_code: u8, message: Str) -> u8 {
 
 fn main() -> u8 {
   options = cli.read<Options>("downprune") catch e { return cli.report(e) }
-  text = io.Folder.open_to_read(options.archive.path()).read_text("satellites.csv") catch e {
+  folder = io.Folder.open_to_read(options.archive.path()) catch e {
     return complain(2, e.unquoted())
   }
 
+  text = folder.read_text(archive.satellites_name) catch e { return complain(2, e.unquoted()) }
   known = satellites.parse(text) catch e { return complain(2, "satellites.csv: {e}") }
-  for satellite in known { Console.print(printf.replace_control_chars(satellite.name)) }
+  found = archive.scan(folder, known) catch e { return complain(2, e.unquoted()) }
+  for reception in found.receptions {
+    name = printf.replace_control_chars(reception.satellite.name)
+    Console.print("{name}: {reception.sightings.size} good copies")
+  }
+
   0
 }

@@ -15,6 +15,6 @@ test "an archive needs a sound satellites.csv" with scenarios {
     }
 
     write_file("in/satellites.csv", header + "AURORA,256,1s,2s\n")
-    expect run_command("in") == CommandResult { stdout: "AURORA\n" }
+    expect run_command("in") == CommandResult { stdout: "AURORA: 0 good copies\n" }
   })
 }

@@ -1,0 +1,116 @@
+// Finds an archive's downloads, and reads their good frames.
+import cores
+import io
+import sha256
+import ./frames { Digest, Reception, Sighting }
+import ./index
+import ./satellites { Satellite }
+
+pub const satellites_name = "satellites.csv"
+pub const index_suffix = ".index.csv"
+
+pub fn index_name(download: Str) -> Text { download + index_suffix }
+
+// The stats are from before the files were read, so that a later change can be noticed.
+pub data Download { name: Text, stat: io.Stat, index_stat: io.Stat }
+
+pub data Problem { name: Text, reason: Text }
+
+pub data Archive {
+  // Only those that were read in full, in order of their names.
+  downloads: List<Download> = [],
+  receptions: List<Reception>,
+  unindexed: List<Text> = [],
+  problems: List<Problem> = [],
+}
+
+data GoodFrame { entry: index.Entry, digest: Digest }
+type Reading = frames(Download, List<GoodFrame>) | unusable(Problem)
+
+fn digest_of(file: io.File, entry: index.Entry) -> Digest {
+  bytes = file.read_exact(entry.offset, entry.length) else fail file.error(:changed)
+  sha256.sha256(bytes)
+}
+
+fn read_download(folder: io.Folder, known: [Satellite], download: Download) -> Reading {
+  name = download.name
+  text = folder.read_text(index_name(name)) catch e {
+    return :unusable(Problem { name, reason: "its index can't be read: {e.reason}" })
+  }
+
+  entries = index.parse(text, known, download.stat.size) catch e {
+    return :unusable(Problem { name, reason: "its index is unsound: {e}" })
+  }
+
+  good = {
+    file = folder.open(name)
+    entries.map(entry => GoodFrame { entry, digest: digest_of(file, entry) })
+  } catch e {
+    return :unusable(Problem { name, reason: "it can't be read: {e.reason}" })
+  }
+
+  :frames(download, good)
+}
+
+fn Archive.add(edit self, take reading: Reading) {
+  match take reading {
+    :unusable(problem) => @problems.push(problem)
+    :frames(download, good) => {
+      file = @downloads.size
+      @downloads.push(download)
+      for GoodFrame { entry, digest } in good {
+        sighting = Sighting { file, counter: entry.counter, time: entry.time, digest }
+        @receptions[entry.satellite].sightings.push(sighting)
+      }
+    }
+  }
+}
+
+// Moving an index or satellites.csv as if it were a download would harm the files that stay.
+fn can_be_download(name: Str) -> Bool {
+  name != satellites_name and not name.ends_with(index_suffix)
+}
+
+// Pairs each download with its index, and notes the files that don't pair up.
+fn Archive.find_downloads(edit self, folder: io.Folder) -> List<Download> {
+  entries = folder.walk(
+    "",
+    _ => true,
+    (name, e) => {
+      @problems.push(Problem { name, reason: "the folder can't be read: {e.reason}" })
+    },
+  )
+
+  files = entries.filter(entry => entry.stat.kind is not :folder).sorted_by(entry => entry.name[..])
+  stats = Map.of(files, entry => (entry.name, entry.stat))
+  var downloads = List<Download>()
+  for entry in files {
+    name = entry.name
+    if name.strip_suffix(index_suffix) is some(download) {
+      if not stats.has(download) or not can_be_download(download) {
+        @problems.push(Problem { name, reason: "its download is missing" })
+      }
+    } else if can_be_download(name) {
+      match stats.get(index_name(name)) {
+        none => @unindexed.push(name)
+        some(index_stat) if entry.stat.kind is :file and index_stat.kind is :file =>
+          downloads.push(Download { name, stat: entry.stat, index_stat })
+        some(_) => @problems.push(Problem { name, reason: "it or its index isn't a regular file" })
+      }
+    }
+  }
+
+  downloads
+}
+
+pub fn scan(folder: io.Folder, known: [Satellite]) -> Archive {
+  var archive = Archive { receptions: known.map(satellite => Reception { satellite }) }
+  downloads = archive.find_downloads(folder)
+  cores.fold(
+    downloads,
+    :in_order,
+    archive,
+    download => read_download(folder, known, download),
+    (edit so_far, take reading) => so_far.add(reading),
+  )
+}

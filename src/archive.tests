@@ -1,0 +1,63 @@
+import file_details
+import system { FakeDisk }
+
+with Fs, Disk, FileInfo, FileControl = FakeDisk.new()
+
+const header = "satellite,counter,time,status,offset,length\n"
+
+const known: List<Satellite> = [
+  Satellite { name: "A", wraps_at: 256, frame_interval: 1_000_000_000, tolerance: 2s },
+  Satellite { name: "B", wraps_at: 256, frame_interval: 1_000_000_000, tolerance: 2s },
+]
+
+const one_frame = header + "A,7,1970-01-01T00:00:00Z,good,0,3\n"
+
+fn put(name: Str, contents: Str) { Fs.write_file("in/{name}", contents) }
+
+fn scanned() -> Archive { scan(io.Folder.open_to_read("in"), known) }
+
+fn sighting(file: Size, counter: u8, contents: Str) -> Sighting {
+  Sighting { file, counter, time: Moment.epoch(), digest: sha256.sha256(contents) }
+}
+
+test "frames are read from downloads at any depth, and sorted by satellite" {
+  put("satellites.csv", "")
+  put("notes.txt", "")
+  put("west/2", "one")
+  put("west/2.index.csv", one_frame)
+  put("1", "uno--two")
+  put("1.index.csv", one_frame + "B,9,1970-01-01T00:00:00Z,good,5,3\n")
+
+  archive = scanned()
+  expect archive.downloads.map(download => download.name) == ["1", "west/2"]
+  expect archive.receptions[0].sightings == [sighting(0, 7, "uno"), sighting(1, 7, "one")]
+  expect archive.receptions[1].sightings == [sighting(0, 9, "two")]
+  expect archive.unindexed == ["notes.txt"] and archive.problems.is_empty()
+}
+
+test "a download that can't be checked contributes no frames" {
+  for name in ["cut", "denied", "gone", "link", "long"] { put("{name}.index.csv", one_frame) }
+  put("cut", "on")
+  put("denied", "one")
+  put("long", "onetwo")
+  file_details.make_symlink("denied", "in/link")
+  file_details.chmod("in/denied", 0)
+
+  archive = scanned()
+  expect archive.downloads.is_empty() and archive.receptions[0].sightings.is_empty()
+  expect archive.problems.map(problem => "{problem.name}: {problem.reason}") == [
+    "gone.index.csv: its download is missing",
+    "link: it or its index isn't a regular file",
+    "cut: its index is unsound: line 2: the frame runs past the end of the download",
+    "denied: it can't be read: access is denied",
+    "long: its index is unsound: it leaves out the download's last 3 bytes",
+  ]
+}
+
+test "an index or satellites.csv is never taken for a download" {
+  for name in ["satellites.csv", "satellites.csv.index.csv", "satellites.csv.index.csv.index.csv"] {
+    put(name, if name == "satellites.csv" { "one" } else { one_frame })
+  }
+
+  expect scanned().downloads.is_empty() and scanned().problems.size == 2
+}
