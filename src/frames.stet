@@ -1,5 +1,5 @@
 // Works out which good frames, in all the downloads, are copies of one another.
-import ./satellites { Counter, Satellite }
+import ./satellites { Counter, Satellite, Tolerance }
 
 pub type Digest = [u8; 32]
 
@@ -8,3 +8,123 @@ pub data Sighting { file: Size, counter: Counter, time: Moment, digest: Digest }
 
 // All that was received intact from one satellite, a download at a time and in its index's order.
 pub data Reception { satellite: Satellite, sightings: List<Sighting> = [] }
+
+// The copies of one frame, in order of time.
+pub type Frame { pub readonly sightings: List<Sighting> }
+  claim @sightings.size > 0
+  claim every a in @sightings {
+    a.counter == @sightings[0].counter
+      and @sightings[0].time <= a.time <= @sightings[@sightings.size - 1].time
+  }
+
+// Why a frame's copies can't stand in for one another.
+pub type Disagreement = bytes | times
+
+// Two copies that say that they're the same frame, whatever their bytes.
+pub spec fn coincide(a: Sighting, b: Sighting, tolerance: Tolerance) -> Bool {
+  a.counter == b.counter and (a.time.micros() - b.time.micros()).abs() <= tolerance.micros()
+}
+
+pub spec fn stands_in(a: Sighting, b: Sighting, tolerance: Tolerance) -> Bool {
+  coincide(a, b, tolerance) and a.digest == b.digest
+}
+
+// No copy of the frame was left out of it.
+pub spec fn is_whole(frame: [Sighting], all: [Sighting], tolerance: Tolerance) -> Bool {
+  every a in frame {
+    every b in all {
+      if coincide(a, b, tolerance) { frame.has(b) }
+    }
+  }
+}
+
+spec fn is_in_order(sorted: [Sighting]) -> Bool {
+  every j in 0..sorted.size {
+    every i in 0..j {
+      sorted[i].counter < sorted[j].counter
+        or (sorted[i].counter == sorted[j].counter and sorted[i].time <= sorted[j].time)
+    }
+  }
+}
+
+spec fn is_boundary(sorted: [Sighting], at: Int, tolerance: Tolerance) -> Bool {
+  not (0 < at < sorted.size and coincide(sorted[at - 1], sorted[at], tolerance))
+}
+
+// A counter value that comes again, a lap later or after a restart, comes at another time. So
+// frames are matched by counter and time, and a slip in numbering the laps can't lose one.
+pub fn group(sightings: [Sighting], tolerance: Tolerance) -> List<Frame> {
+  claim every frame in result {
+    every a in frame.sightings { sightings.has(a) }
+  }
+
+  claim every a in sightings {
+    any frame in result { frame.sightings.has(a) }
+  }
+
+  claim every frame in result { is_whole(frame.sightings, sightings, tolerance) }
+
+  sorted = sightings.sorted_by(sighting => (sighting.counter, sighting.time))
+  var frames = List<Frame>(), start = 0
+  prove is_in_order(sorted)
+  while start < sorted.size {
+    invariant 0 <= start <= sorted.size
+    invariant is_boundary(sorted, start, tolerance)
+    invariant every frame in frames {
+      every a in frame.sightings { sorted.has(a) }
+    }
+
+    invariant every i in 0..start {
+      any frame in frames { frame.sightings.has(sorted[i]) }
+    }
+
+    invariant every frame in frames { is_whole(frame.sightings, sorted, tolerance) }
+
+    end = frame_end(sorted, start, tolerance)
+    frames.push(Frame { sightings: copy sorted[start..end] })
+    start = end
+  }
+
+  frames
+}
+
+fn frame_end(sorted: [Sighting], start: Size, tolerance: Tolerance) -> Size {
+  require start < sorted.size
+  proved require is_in_order(sorted)
+  claim start < result <= sorted.size and is_boundary(sorted, result, tolerance)
+  claim sorted[result - 1].counter == sorted[start].counter
+
+  for end in start + 1..sorted.size {
+    invariant sorted[end - 1].counter == sorted[start].counter
+
+    previous = sorted[end - 1]
+    next = sorted[end]
+    if next.counter != previous.counter or next.time - previous.time > tolerance { return end }
+  }
+
+  sorted.size
+}
+
+pub fn Frame.disagreement(self, tolerance: Tolerance) -> Disagreement? {
+  claim (result is none) == every a in @sightings {
+    every b in @sightings { stands_in(a, b, tolerance) }
+  }
+
+  first = @sightings[0]
+  if @sightings.any(sighting => sighting.digest != first.digest) { return :bytes }
+  if @sightings[@sightings.size - 1].time - first.time > tolerance { return :times }
+  none
+}
+
+// The files that have a copy, in order and without repeats.
+pub fn Frame.holders(self) -> List<Size> {
+  claim every a in @sightings { result.has(a.file) }
+  claim every file in result {
+    any a in @sightings { a.file == file }
+  }
+
+  var files = @sightings.map(sighting => sighting.file)
+  files.sort()
+  files.dedup()
+  files
+}
