@@ -1,6 +1,4 @@
-fn heard(file: Size, counter: u8, ms: u32, contents: u8 = 0) -> Sighting {
-  Sighting { file, counter, time: Moment.from_ms(ms), digest: [contents; 32] }
-}
+import ./helpers { heard }
 
 fn holders_of_each(sightings: [Sighting]) -> List<List<Size>> {
   group(sightings, 2s).map(frame => frame.holders())

@@ -1,0 +1,42 @@
+// Unwraps a repeating counter, using the rough times to tell how many laps it has made.
+import ./frames { Sighting }
+import ./satellites { Satellite, nanoseconds }
+
+pub data Step {
+  // How many frames later the second one is. It's negative if that one was sent first.
+  frames: i128,
+  // The nanoseconds by which the times differ from what that many frames take.
+  slip: i128,
+}
+
+spec fn frames_after(satellite: Satellite, from: Sighting, to: Sighting, laps: Int) -> Int {
+  to.counter - from.counter + laps * satellite.wraps_at
+}
+
+spec fn slip_after(satellite: Satellite, from: Sighting, to: Sighting, frames: Int) -> Int {
+  ((to.time.micros() - from.time.micros()) * 1000 - frames * satellite.frame_interval).abs()
+}
+
+// Returns the step that best fits both counters and both times, if there was no restart between.
+pub fn step(satellite: Satellite, from: Sighting, to: Sighting) -> Step {
+  claim (from.counter + result.frames - to.counter) % satellite.wraps_at == 0
+  claim result.slip == slip_after(satellite, from, to, result.frames)
+  claim every laps: Int {
+    result.slip <= slip_after(satellite, from, to, frames_after(satellite, from, to, laps))
+  }
+
+  elapsed = nanoseconds(to.time - from.time)
+  difference = i128(to.counter - from.counter)
+  unexplained = elapsed - difference * satellite.frame_interval
+  lap_time = satellite.lap_time()
+  laps = (unexplained + lap_time / 2).floor_div(lap_time)
+  Step {
+    frames: difference + laps * satellite.wraps_at,
+    slip: (unexplained - laps * lap_time).abs(),
+  }
+}
+
+// Whether rough times alone can account for the slip.
+pub fn Step.is_on_time(self, satellite: Satellite) -> Bool {
+  @slip <= nanoseconds(satellite.tolerance)
+}

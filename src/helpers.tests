@@ -1,0 +1,15 @@
+// Small values for the tests of several modules.
+import ./frames { Sighting }
+import ./satellites { Satellite }
+
+// It sends a frame each second, so a lap of its counter takes 256 s.
+pub const aurora = Satellite {
+  name: "AURORA",
+  wraps_at: 256,
+  frame_interval: 1_000_000_000,
+  tolerance: 2s,
+}
+
+pub fn heard(file: Size, counter: u8, ms: Int, contents: u8 = 0) -> Sighting {
+  Sighting { file, counter, time: Moment.from_ms(ms), digest: [contents; 32] }
+}
