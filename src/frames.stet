@@ -128,3 +128,6 @@ pub fn Frame.holders(self) -> List<Size> {
   files.dedup()
   files
 }
+
+// The earliest time that any station gave for it.
+pub fn Frame.time(self) -> Moment { @sightings[0].time }

@@ -1,0 +1,49 @@
+import ./helpers { aurora, heard }
+
+// A file's copies of these counters, the first of which it heard at `start_ms`.
+fn pass(file: Size, first: Int, last: Int, start_ms: Int) -> List<Sighting> {
+  List.filled_by(last - first + 1, at => heard(file, u8.wrap(first + at), start_ms + at * 1000))
+}
+
+fn kept_of(file_count: Size, sightings: [Sighting]) -> List<Bool> {
+  make([Reception { satellite: aurora, sightings }], List.filled(file_count, 1)).kept
+}
+
+test "a pass that others overlap is redundant, across a wrap and with rough times" {
+  sightings = pass(0, 250, 258, 0) + pass(1, 254, 262, 5000) + pass(2, 259, 270, 8500)
+  expect kept_of(3, sightings) == [true, false, true]
+}
+
+test "a file with no good frame is redundant" {
+  expect kept_of(2, pass(1, 0, 3, 0)) == [false, true]
+}
+
+test "the same counters and bytes don't stand in from another lap or restart" {
+  expect kept_of(2, pass(0, 0, 9, 0) + pass(1, 0, 9, 256_000)) == [true, true]
+  expect kept_of(2, pass(0, 0, 9, 0) + pass(1, 0, 9, 12_000)) == [true, true]
+}
+
+test "nor do they from another satellite" {
+  boreas = Satellite { ..aurora, name: "BOREAS" }
+  receptions = [
+    Reception { satellite: aurora, sightings: pass(0, 0, 9, 0) },
+    Reception { satellite: boreas, sightings: pass(1, 0, 9, 0) },
+  ]
+  expect make(receptions, [1, 1]).kept == [true, true]
+}
+
+test "files on each side of a restart are redundant beside one that spans it" {
+  spanning = pass(0, 50, 59, 0) + pass(0, 0, 9, 10_000)
+  expect kept_of(3, spanning + pass(1, 50, 59, 900) + pass(2, 0, 9, 9100)) == [true, false, false]
+}
+
+test "a frame from before a quick restart doesn't stand in for one from after it" {
+  // File 0 missed counter 1 in the first boot, and its copy from the second looks the same.
+  both = [heard(0, 0, 0), heard(0, 0, 2000), heard(0, 1, 3000)]
+  expect kept_of(2, both + [heard(1, 1, 1000)]) == [true, true]
+}
+
+test "every file with a copy of a disputed frame stays, even if it's outvoted" {
+  agreeing = pass(0, 0, 9, 0) + pass(1, 0, 9, 0) + pass(2, 0, 4, 0)
+  expect kept_of(4, agreeing + [heard(3, 5, 5000, contents: 1)]) == [true, true, false, true]
+}
