@@ -1,4 +1,5 @@
 import ./helpers { aurora, heard }
+import ./sky { Sky }
 
 // A file's copies of these counters, the first of which it heard at `start_ms`.
 fn pass(file: Size, first: Int, last: Int, start_ms: Int) -> List<Sighting> {
@@ -46,4 +47,24 @@ test "a frame from before a quick restart doesn't stand in for one from after it
 test "every file with a copy of a disputed frame stays, even if it's outvoted" {
   agreeing = pass(0, 0, 9, 0) + pass(1, 0, 9, 0) + pass(2, 0, 4, 0)
   expect kept_of(4, agreeing + [heard(3, 5, 5000, contents: 1)]) == [true, true, false, true]
+}
+
+fn kept_under(sky: Sky) -> List<Bool> { make([sky.reception], List.filled(sky.files.size, 1)).kept }
+
+test "no frame that was really sent is lost, however the satellite restarts" (seed: u32) {
+  sky = Sky(seed, stations: 12, restarts: true)
+  expect sky.frames_in(kept_under(sky)) == sky.all_frames()
+}
+
+test "no smaller set of files has every frame that was really received" (seed: u32) {
+  sky = Sky(seed, stations: 7, restarts: false)
+  kept = kept_under(sky)
+  everything = sky.all_frames()
+  expect sky.frames_in(kept) == everything
+  for subset in 0..1 << 7 {
+    other = List.filled_by(7, file => ((subset >> file) & 1) == 1)
+    if other.count(stays => stays) < kept.count(stays => stays) {
+      expect sky.frames_in(other) != everything
+    }
+  }
 }
