@@ -13,3 +13,8 @@ pub const aurora = Satellite {
 pub fn heard(file: Size, counter: u8, ms: Int, contents: u8 = 0) -> Sighting {
   Sighting { file, counter, time: Moment.from_ms(ms), digest: [contents; 32] }
 }
+
+// A file's copies of these counters, the first of which it heard at `start_ms`.
+pub fn pass(file: Size, first: Int, last: Int, start_ms: Int) -> List<Sighting> {
+  List.filled_by(last - first + 1, at => heard(file, u8.wrap(first + at), start_ms + at * 1000))
+}

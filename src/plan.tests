@@ -1,10 +1,5 @@
-import ./helpers { aurora, heard }
+import ./helpers { aurora, heard, pass }
 import ./sky { Sky }
-
-// A file's copies of these counters, the first of which it heard at `start_ms`.
-fn pass(file: Size, first: Int, last: Int, start_ms: Int) -> List<Sighting> {
-  List.filled_by(last - first + 1, at => heard(file, u8.wrap(first + at), start_ms + at * 1000))
-}
 
 fn kept_of(file_count: Size, sightings: [Sighting]) -> List<Bool> {
   make([Reception { satellite: aurora, sightings }], List.filled(file_count, 1)).kept
