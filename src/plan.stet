@@ -12,6 +12,16 @@ pub data Survey { satellite: Satellite, frames: List<Frame>, unclear: List<Uncle
 
 pub data Plan { kept: List<Bool>, surveys: List<Survey> }
 
+// The downloads that stay, or the ones that don't.
+pub fn Plan.files_where(self, kept: Bool) -> List<Size> {
+  var files = List<Size>()
+  for file, stays in @kept {
+    if stays == kept { files.push(file) }
+  }
+
+  files
+}
+
 spec fn is_kept(file: Int, kept: [Bool]) -> Bool { 0 <= file < kept.size and kept[file] }
 
 // Every good frame has a copy in a file that stays, from the same satellite.
