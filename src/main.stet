@@ -1,16 +1,30 @@
-// downprune ARCHIVE
+// downprune ARCHIVE [--move-to FOLDER]
 import cli
 import io
 import system
-import ./archive
-import ./plan
+import ./archive { Archive }
+import ./moving
+import ./plan { Plan }
 import ./report
 import ./satellites { Satellite }
 
-// Finds the downloads in an archive whose good frames are all in other files.
-data Options { archive: cli.File }
+// Nothing is ever deleted or overwritten: `rename_new` fails if the new name is taken.
+claim never uses files except [
+  files.read,
+  io.Folder.open_to_edit,
+  io.Folder.open_or_create,
+  io.Folder.lock,
+  io.Folder.make_folders,
+  io.Folder.rename_new,
+]
 
-Options is cli.Cli { archive as "ARCHIVE" }
+// Finds the downloads in an archive whose good frames are all in other files.
+data Options {
+  archive: cli.File,
+  move_to: cli.File?,  // after the preview, move the redundant files into this folder
+}
+
+Options is cli.Cli { archive as "ARCHIVE", move_to as "--move-to FOLDER" }
 
 table Outcome    | exit_code: u8 {
   some_unchecked | 1
@@ -23,7 +37,7 @@ data Failure { outcome: Outcome, message: Text }
 fn cannot_start(message: Str) -> Failure { Failure { outcome: :cannot_start, message } }
 
 fn read_satellites(folder: io.Folder) -> List<Satellite> {
-  text = folder.read_text(archive.satellites_name) catch e { fail cannot_start(e.unquoted()) }
+  text = folder.read_text(archive.satellites_name)
   satellites.parse(text) catch e { fail cannot_start("{archive.satellites_name}: {e}") }
 }
 
@@ -33,18 +47,59 @@ fn print(text: Str) {
   }
 }
 
-fn run(options: Options) {
-  folder = io.Folder.open_to_read(options.archive.path()) catch e {
-    fail cannot_start(e.unquoted())
-  }
-
-  known = read_satellites(folder)
-  found = archive.scan(folder, known) catch e { fail cannot_start(e.unquoted()) }
+fn show_plan(folder: io.Folder, known: [Satellite]) -> (Archive, Plan) {
+  found = archive.scan(folder, known)
   chosen = plan.make(found.receptions, found.downloads.map(download => download.stat.size))
   print(report.preview(found, chosen))
-  if not found.problems.is_empty() {
-    message = "{report.count(found.problems.size, "file")} couldn't be checked"
-    fail Failure { outcome: :some_unchecked, message }
+  (found, chosen)
+}
+
+fn fail_if_unchecked(found: Archive) {
+  if found.problems.is_empty() { return }
+  message = "{report.count(found.problems.size, "file")} couldn't be checked"
+  fail Failure { outcome: :some_unchecked, message }
+}
+
+fn preview(path: Path) {
+  folder = io.Folder.open_to_read(path)
+  _lock = folder.lock(shared: true)
+  (found, _) = show_plan(folder, read_satellites(folder))
+  fail_if_unchecked(found)
+}
+
+fn prune(path: Path, move_to: Path) {
+  // A later run could otherwise choose a moved file as a keeper, and move the real one.
+  if io.is_within(move_to, path) or io.is_within(path, move_to) {
+    fail cannot_start("neither ARCHIVE nor --move-to can be inside the other")
+  }
+
+  folder = io.Folder.open_to_edit(path)
+  _lock = folder.lock()
+  known = read_satellites(folder)
+  destination = io.Folder.open_or_create(move_to)
+  (found, chosen) = show_plan(folder, known)
+  moved = moving.move_extras(folder, destination, found.downloads, chosen) catch e {
+    message = "stopped after moving {report.count(e.moved, "file")}: {e.cause.unquoted()}"
+    fail Failure { outcome: :unfinished, message }
+  }
+
+  print("\nMoved {report.count(moved, "file")}.\n")
+  fail_if_unchecked(found)
+}
+
+fn run(options: Options) {
+  // A preview changes nothing.
+  claim if options.move_to is none {
+    io.Folder.open_or_create never called
+      and io.Folder.make_folders never called
+      and io.Folder.rename_new never called
+  }
+
+  path = options.archive.path()
+  {
+    if options.move_to is some(folder) { prune(path, folder.path()) } else { preview(path) }
+  } catch io.Error(e) {
+    fail cannot_start(e.unquoted())
   }
 }
 

@@ -1,6 +1,10 @@
 // These tests run the real main on a simulated machine.
+import sim
 import time
-import server/scenarios { CommandResult, run_command, write_file }
+import server/scenarios {
+  CommandResult, check_concurrent, main_host, read_file, remove_file, run_command, start_command,
+  write_file,
+}
 
 const header = "satellite,wraps_at,frame_interval,time_tolerance\n"
 
@@ -114,6 +118,115 @@ test "an archive needs a sound satellites.csv" with scenarios {
     expect run_command("in") == CommandResult {
       exit_code: 2,
       stderr: "downprune: satellites.csv: line 2: frame_interval has to be more than 0\n",
+    }
+  })
+}
+
+const prune_command = "in --move-to out"
+
+// Every file on the machine, with its contents.
+fn all_files() -> Map<Text, List<u8>> { main_host().edit_disk(disk => disk.files) }
+
+// Those files, once these downloads have been moved.
+fn after_moving(files: Map<Text, List<u8>>, downloads: [Str]) -> Map<Text, List<u8>> {
+  Map.of_pairs(files.map((name, contents) => {
+    is_moved = downloads.any(download => name.trim_suffix(".index.csv") == "in/{download}")
+    (if is_moved { "out/{name.trim_prefix("in/")}" } else { name }, contents)
+  }))
+}
+
+test "pruning shows the preview, and moves just the redundant files" with scenarios {
+  with_archive(() => {
+    write_overlapping_passes()
+    before = all_files()
+    shown = run_command("in").stdout
+    expect all_files() == before
+
+    expect run_command(prune_command) == CommandResult { stdout: "{shown}\nMoved 2 files.\n" }
+    expect all_files() == after_moving(before, ["north/1", "west/2"])
+    expect read_file("out/north/1") == "bcde"
+
+    again = run_command(prune_command).stdout
+    expect again.ends_with("{shown.cut_text("\n\n").1 else "?"}\nMoved 0 files.\n")
+  })
+}
+
+test "a file that can't be checked stays, while the others are pruned" with scenarios {
+  with_archive(() => {
+    write_overlapping_passes()
+    write_file("in/west/2", "???")
+    before = all_files()
+    expect run_command(prune_command).exit_code == 1
+    expect all_files() == after_moving(before, ["north/1"])
+  })
+}
+
+test "nothing moves if a name in the destination is taken" with scenarios {
+  with_archive(() => {
+    write_overlapping_passes()
+    taken = each("out/west/2", "out/west/2.index.csv")
+    write_file(taken, "precious")
+    before = all_files()
+    result = run_command(prune_command)
+    expect result.exit_code == 3 and all_files() == before
+    expect result.stderr.starts_with("downprune: stopped after moving 0 files: {taken}: ")
+  })
+}
+
+test "the destination has to be apart from the archive, and on its disk" with scenarios {
+  with_archive(() => {
+    write_overlapping_passes()
+    before = all_files()
+    stderr = "downprune: neither ARCHIVE nor --move-to can be inside the other\n"
+    for folder in ["in", "in/extra", "."] {
+      expect run_command("in --move-to {folder}") == CommandResult { exit_code: 2, stderr }
+    }
+
+    expect run_command("in --move-to /tmp/out").exit_code == 3
+    expect all_files() == before
+  })
+}
+
+test "nothing moves if the preview can't be shown" with scenarios {
+  with_archive(() => {
+    write_overlapping_passes()
+    before = all_files()
+    process = start_command(prune_command)
+    process.close_output()
+    expect process.wait_for_exit(1m) == 3 and all_files() == before
+  })
+}
+
+test "two commands at once act as if one ran after the other" with scenarios {
+  with_archive(() => {
+    write_download("a", 0, 0, "ab")
+    write_download("b", 0, 0, "ab")
+    check_concurrent(each("in", prune_command), each(prune_command, "in --move-to elsewhere"))
+  })
+}
+
+test "a keeper that goes missing before the last move is noticed" with scenarios {
+  with_archive(() => {
+    write_download("keeper", 0, 0, "ab")
+    write_download("spare", 0, 0, "a")
+    operation = each(1..=90)
+    (result, was_in_time) = sim.pause_at_file_operation(
+      operation,
+      1m,
+      () => run_command(prune_command),
+      _ => {
+        remove_file("in/keeper")
+        read_file("in/spare.index.csv") is not none
+      },
+    )
+
+    if operation == 90 { expect was_in_time is none }  // So no operation was left out.
+    if was_in_time == true {
+      expect if read_file("in/spare") is none {
+        result.exit_code == 3 and result.stderr.contains("in/keeper: ")
+      } else {
+        result.exit_code is 1 | 3
+      }
     }
   })
 }
