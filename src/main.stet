@@ -8,7 +8,8 @@ import ./plan { Plan }
 import ./report
 import ./satellites { Satellite }
 
-// Nothing is ever deleted or overwritten: `rename_new` fails if the new name is taken.
+// No file is ever deleted or overwritten. `rename_new` fails if the new name is taken, and a name
+// is only removed just after the same file was found in the destination.
 claim never uses files except [
   files.read,
   io.Folder.open_to_edit,
@@ -16,7 +17,14 @@ claim never uses files except [
   io.Folder.lock,
   io.Folder.make_folders,
   io.Folder.rename_new,
+  io.Folder.remove,
+  io.Folder.sync,
+  io.Folder.sync_all,
 ]
+
+claim before io.Folder.remove(_, removed, _) {
+  last moving.has_both_names(_, _, name) returned true and name == removed
+}
 
 // Finds the downloads in an archive whose good frames are all in other files.
 data Options {
@@ -77,6 +85,11 @@ fn prune(path: Path, move_to: Path) {
   _lock = folder.lock()
   known = read_satellites(folder)
   destination = io.Folder.open_or_create(move_to)
+  finished = moving.finish_interrupted(folder, destination)
+  if finished > 0 {
+    print("Finished an earlier move of {report.count(finished, "file")}.\n\n")
+  }
+
   (found, chosen) = show_plan(folder, known)
   moved = moving.move_extras(folder, destination, found.downloads, chosen) catch e {
     message = "stopped after moving {report.count(e.moved, "file")}: {e.cause.unquoted()}"
@@ -93,6 +106,7 @@ fn run(options: Options) {
     io.Folder.open_or_create never called
       and io.Folder.make_folders never called
       and io.Folder.rename_new never called
+      and io.Folder.remove never called
   }
 
   path = options.archive.path()

@@ -230,3 +230,46 @@ test "a keeper that goes missing before the last move is noticed" with scenarios
     }
   })
 }
+
+test "an index that was left behind follows its download, and no other does" with scenarios {
+  with_archive(() => {
+    for name in ["halfway", "lost", "reused"] {
+      write_download(name, 0, 0, "ab")
+      remove_file("in/{name}")
+    }
+
+    for name in ["halfway", "reused", "reused.index.csv", ".index.csv"] {
+      write_file("out/{name}", "ab")
+    }
+
+    write_file("in/.index.csv", "")
+    before = all_files()
+    result = run_command(prune_command)
+    expect result.stdout.starts_with("Finished an earlier move of 1 file.\n")
+    expect result.stderr == "downprune: 3 files couldn't be checked\n"
+    expect all_files() == after_moving(before, ["halfway"])
+  })
+}
+
+test "after a kill, a power cut or a failing disk, nothing is lost and a second run finishes"
+    with scenarios {
+  with_archive(() => {
+    write_overlapping_passes()
+    before = all_files()
+    simulate(() => { _ = run_command(prune_command) })
+
+    // A redundant file may be in its old place, its new one, or both.
+    now = all_files()
+    after = after_moving(before, ["north/1", "west/2"])
+    for name, contents in before {
+      expect now.get(name) == contents or now.get("out/{name.trim_prefix("in/")}") == contents
+    }
+
+    for name, contents in now {
+      expect before.get(name) == contents or after.get(name) == contents
+    }
+
+    expect run_command(prune_command).exit_code == 0
+    expect all_files() == after
+  })
+}

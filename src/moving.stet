@@ -15,18 +15,48 @@ fn check_unchanged(source: io.Folder, download: Download) {
   }
 }
 
-fn check_room(destination: io.Folder, download: Download) {
+fn parent(name: Str) -> Str {
+  if name.cut_last('/') is (folder, some(_)) { folder } else { "" }
+}
+
+fn is_same_file(source: io.Folder, destination: io.Folder, name: Str) -> Bool {
+  source.stat(name) is some(here)
+    and destination.stat(name) is some(there)
+    and here.is_same_file(there)
+}
+
+// A move that's cut off, by a power cut or on a network disk, can leave one file with both names.
+// The folders have to differ, or it would be a single name that's seen through two mounts.
+fn has_both_names(source: io.Folder, destination: io.Folder, name: Str) -> Bool {
+  is_same_file(source, destination, name) and not is_same_file(source, destination, parent(name))
+}
+
+fn has_room(source: io.Folder, destination: io.Folder, name: Str) -> Bool {
+  destination.stat(name) is none or has_both_names(source, destination, name)
+}
+
+fn check_room(source: io.Folder, destination: io.Folder, download: Download) {
   for name in [download.name, index_name(download.name)] {
-    if destination.stat(name) is not none { fail destination.error(name, :exists) }
+    if not has_room(source, destination, name) { fail destination.error(name, :exists) }
   }
 }
 
+fn move_file(source: io.Folder, destination: io.Folder, name: Str) {
+  if has_both_names(source, destination, name) {
+    destination.sync(parent(name))
+    source.remove(name)
+  } else {
+    source.rename_new(name, name, into: destination)
+  }
+}
+
+// The index goes last, so that `finish_interrupted` never has to move any frames.
 fn move_download(source: io.Folder, destination: io.Folder, download: Download) {
   check_unchanged(source, download)
-  name = download.name
-  if name.cut_last('/') is (parent, some(_)) { destination.make_folders(parent) }
-  source.rename_new(name, name, into: destination)
-  source.rename_new(index_name(name), index_name(name), into: destination)
+  folder = parent(download.name)
+  if not folder.is_empty() { destination.make_folders(folder) }
+  move_file(source, destination, download.name)
+  move_file(source, destination, index_name(download.name))
 }
 
 // Returns how many downloads it moved. The plan only holds for the files as they were read, and
@@ -48,7 +78,7 @@ pub fn move_extras(
   {
     for file, download in downloads {
       check_unchanged(source, download)
-      if not chosen.kept[file] { check_room(destination, download) }
+      if not chosen.kept[file] { check_room(source, destination, download) }
     }
 
     for file, download in downloads {
@@ -63,4 +93,38 @@ pub fn move_extras(
   }
 
   moved
+}
+
+// Completes what an earlier run left half done. It may not have synced its last move, or may have
+// moved a download without its index. Returns how many indexes were left behind.
+pub fn finish_interrupted(source: io.Folder, destination: io.Folder) -> Size {
+  // The scan will report these.
+  var unreadable = Set<Text>()
+  entries = source.walk("", _ => true, (name, _) => { _ = unreadable.add(name) })
+
+  var folders: List<Text> = [""]
+  for entry in entries {
+    if entry.stat.kind is :folder and not unreadable.has(entry.name) { folders.push(entry.name) }
+  }
+
+  destination.sync_all(folders.filter(name => destination.stat(name)?.kind == :folder))
+  source.sync_all(folders)
+
+  var finished = 0
+  for entry in entries {
+    if entry.stat.kind is :file and was_left_behind(source, destination, entry.name) {
+      move_file(source, destination, entry.name)
+      finished += 1
+    }
+  }
+
+  finished
+}
+
+fn was_left_behind(source: io.Folder, destination: io.Folder, name: Str) -> Bool {
+  download = name.strip_suffix(archive.index_suffix) else return false
+  if download.is_empty() or download.ends_with("/") { return false }
+  source.stat(download) is none
+    and destination.stat(download)?.kind == :file
+    and has_room(source, destination, name)
 }
