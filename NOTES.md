@@ -14,3 +14,14 @@
 5. No file is ever deleted or overwritten, even if the command is killed partway.
 6. A file that can't be checked stays where it is, and stands in for nothing.
 7. No file is kept without a reason.
+
+## Other rules
+- A restart is *unclear* if, between two good rows of one index, the counter doesn't advance in step with the times, but is within three tolerances of doing so. A repeated or out-of-order row counts. Every file with a frame within three tolerances of those rows stays.
+- In a disagreement, every file with a copy of that frame stays, even if most agree.
+- Copies also disagree if a chain of close times links two that are further apart than the tolerance.
+- A station whose clock is out by more than the tolerance gets a run of its own. Its frames aren't compared with the others'.
+- A counter that pauses between passes, or drifts by more than the tolerance during a silence, begins a new run. A restart that happens to fit the old count is shown as a gap or a wrap. Runs and gaps are only reported, and don't decide which files stay.
+- Damaged frames count for nothing, so a download with no good frame is redundant.
+- A file with no index is listed and left alone, and doesn't change the exit code. Links inside the archive aren't followed.
+- Nothing is moved if a name in the destination is taken, or if any download or index has changed since it was read.
+- A command waits while another is moving files in the same archive. Folders that become empty stay.

@@ -1,3 +1,78 @@
 # downprune
 
-Chooses a small set of satellite download files that still contains every good frame.
+Several ground stations hear the same satellite, so an archive of their downloads holds most frames many times. downprune chooses a small set of files that still has every good frame, shows you its choice and the gaps that nobody received, and moves the other files out. It deletes nothing.
+
+## Running it
+`stet build` writes the program to tmp/main. With just an archive, it previews:
+
+    $ tmp/main example
+    Keep: 4 files, 357 bytes
+      kiruna/1.raw: needed for 4 frames
+      kiruna/2.raw: needed for 1 frame, in a disagreement
+      troll/1.raw: needed for 5 frames
+      troll/2.raw: in a disagreement
+    Redundant: 1 file, 85 bytes
+      svalbard/1.raw
+
+    AURORA: 14 distinct good frames
+      run 1: 10 frames, counter 252 to 7 with 1 wrap, from 2027-01-07T12:00:00.000Z to 2027-01-07T12:00:11.700Z
+        gap: 2 frames, counter 4 to 5, between 2027-01-07T12:00:07.700Z and 2027-01-07T12:00:10.700Z
+      run 2: 4 frames, counter 0 to 3 with 0 wraps, from 2027-01-07T12:10:00.000Z to 2027-01-07T12:10:03.000Z
+      disagreement: different bytes for 1 frame, first for counter 2 at 2027-01-07T12:10:02.000Z, in kiruna/2.raw, troll/2.raw
+
+A *run* lasts from one restart to the next, and a *gap* is frames inside it that no station got intact. With `--move-to`, it prints the same preview, and then moves each redundant file and its index to the same path under that folder:
+
+    $ cp -R example tmp/archive
+    $ tmp/main tmp/archive --move-to tmp/extras
+
+The folder has to be outside the archive, and on the same disk. If a move is interrupted, run the same command again.
+
+| Exit code | Meaning |
+|-|-|
+| 0 | Done. |
+| 1 | Done, but some files couldn't be checked. They're listed under "Left alone". |
+| 2 | It couldn't start, as when the arguments or satellites.csv are wrong. |
+| 3 | It stopped early, because a file changed or couldn't be moved, or the output was lost. If a keeper changed, look into that before you delete what was moved. |
+
+## The archive
+At its top, `satellites.csv` describes each frame counter. If a satellite has several, as with virtual channels, give each its own name.
+
+    satellite,wraps_at,frame_interval,time_tolerance
+    AURORA,256,1s,2s
+
+- `wraps_at` is how many values the counter has, such as 16384 for 14 bits.
+- `frame_interval` is the time from one frame to the next, such as `1.25ms`.
+- `time_tolerance` is the most by which two stations' times for one frame can differ. It has to be at least `1ms`, and under a quarter of the time that the counter takes to wrap.
+
+Beside each download NAME, at any depth, `NAME.index.csv` lists its frames in the order that they arrived:
+
+    satellite,counter,time,status,offset,length
+    AURORA,252,2027-01-07T12:00:00.0Z,good,0,17
+
+- `status` is `good` or `damaged`. A damaged row's other cells may hold anything.
+- `offset` and `length` locate the bytes that the satellite sent, without any header of the station's.
+- The rows have to reach the end of the download, so that a cut-off index is noticed. List a trailer as a damaged row.
+
+Two good frames are *copies* if they have the same satellite and counter, and times within the tolerance. One stands in for the other only if their bytes have the same SHA-256 too.
+
+## What's proved, and what's only tested
+Proved, for any frames that were read:
+- Every good frame has a copy with the same SHA-256 in a file that's kept.
+- If two copies have different SHA-256s, both files are kept.
+- A file that was found to be near an unclear restart is kept.
+- Every other keeper is in a disagreement, or is the only keeper with some frame.
+- From one frame to another, the counter is unwrapped by the number of laps that best fits their times.
+
+Proved of the moves:
+- A download is only moved if the plan that the mover was given doesn't keep it.
+- A preview makes, moves and removes nothing.
+- No file is written to, and every move uses the call that refuses a name that's taken. A name is only removed just after a check that the destination has that very file, which an interrupted move can cause. That check is only tested.
+
+Only tested:
+- Reading the indexes and downloads, leaving alone those that can't be checked, and passing the plan on to the preview and the mover.
+- That restarts stay apart, and finding the unclear ones. This is checked against a simulated satellite whose frames all have the same bytes. NOTES.md says which restart can't be seen.
+- That the set is the smallest possible, which is compared with trying every set. If more than 10 files that it has to choose among overlap at once, it may settle for a larger one.
+- The runs and gaps.
+- Kills, power cuts, failing disks, two commands at once, and files that change meanwhile.
+
+It reads every good frame, and needs about 150 bytes of memory for each copy. 11 million small frames took 6 seconds and 1.7 GB on four cores.
