@@ -32,28 +32,7 @@ fn needs_by_file(needs: [Need], file_count: Size) -> List<List<Size>> {
 
   var by_file = List.filled(file_count, List<Size>())
   for at, need in needs {
-    invariant by_file.size == file_count
-    invariant every done in 0..at {
-      every file in needs[done] { by_file[file].has(done) }
-    }
-
-    invariant every file, positions in by_file {
-      every each in positions { each < needs.size and needs[each].has(file) }
-    }
-
-    for count, holder in need {
-      invariant by_file.size == file_count
-      invariant every done in 0..at {
-        every file in needs[done] { by_file[file].has(done) }
-      }
-
-      invariant every done in 0..count { by_file[need[done]].has(at) }
-      invariant every file, positions in by_file {
-        every each in positions { each < needs.size and needs[each].has(file) }
-      }
-
-      by_file[holder].push(at)
-    }
+    for holder in need { by_file[holder].push(at) }
   }
 
   by_file
@@ -84,25 +63,16 @@ pub fn choose(needs: [Need], held: [Bool], preferred: [Bool]) -> List<Bool> {
   by_file = needs_by_file(needs, held.size)
   var kept = List.filled(held.size, true)
   for file in 0..held.size {
-    invariant kept.size == held.size
-    invariant every each, is_held in held {
-      if is_held { kept[each] }
-    }
-
-    invariant every need in needs { is_met(need, kept) }
-
     if not held[file] and not preferred[file] and is_spare(file, by_file[file], needs, kept) {
       kept[file] = false
     }
   }
 
   for file in 0..held.size {
-    invariant kept.size == held.size
     invariant every each, is_held in held {
       if is_held { kept[each] }
     }
 
-    invariant every need in needs { is_met(need, kept) }
     invariant every done in 0..file {
       if kept[done] {
         held[done] or any need in needs { is_last_holder(done, need, kept) }

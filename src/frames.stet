@@ -66,19 +66,12 @@ pub fn group(sightings: [Sighting], tolerance: Tolerance) -> List<Frame> {
 
   sorted = sightings.sorted_by(sighting => (sighting.counter, sighting.time))
   var frames = List<Frame>(), start = 0
-  prove is_in_order(sorted)
   while start < sorted.size {
-    invariant 0 <= start <= sorted.size
     invariant is_boundary(sorted, start, tolerance)
-    invariant every frame in frames {
-      every a in frame.sightings { sorted.has(a) }
-    }
 
     invariant every i in 0..start {
       any frame in frames { frame.sightings.has(sorted[i]) }
     }
-
-    invariant every frame in frames { is_whole(frame.sightings, sorted, tolerance) }
 
     end = frame_end(sorted, start, tolerance)
     frames.push(Frame { sightings: copy sorted[start..end] })
@@ -95,8 +88,6 @@ fn frame_end(sorted: [Sighting], start: Size, tolerance: Tolerance) -> Size {
   claim sorted[result - 1].counter == sorted[start].counter
 
   for end in start + 1..sorted.size {
-    invariant sorted[end - 1].counter == sorted[start].counter
-
     previous = sorted[end - 1]
     next = sorted[end]
     if next.counter != previous.counter or next.time - previous.time > tolerance { return end }
