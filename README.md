@@ -64,7 +64,7 @@ Proved, for any frames that were read:
 - From one frame to another, the counter is unwrapped by the number of laps that best fits their times.
 
 Proved of the moves:
-- A download is only moved if the plan that the mover was given doesn't keep it.
+- The mover only picks downloads that the plan it was given doesn't keep. That it then moves just those and their indexes is only tested.
 - A preview makes, moves and removes nothing.
 - No file is written to, and every move uses the call that refuses a name that's taken. A name is only removed just after a check that the destination has that very file, which an interrupted move can cause. That check is only tested.
 
