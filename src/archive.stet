@@ -27,12 +27,41 @@ pub data Archive {
 data GoodFrame { entry: index.Entry, digest: Digest }
 type Reading = frames(Download, List<GoodFrame>) | unusable(Problem)
 
+// The digest covers every byte of the frame, and no other.
+spec fn is_digest_of(digest: Digest, entry: index.Entry, contents: [u8]) -> Bool {
+  end = entry.offset + entry.length
+  end <= contents.size and digest == sha256.sha256_of(contents[entry.offset..end])
+}
+
 fn digest_of(file: io.File, entry: index.Entry) -> Digest {
+  claim every contents: List<u8> {
+    if succeeds and io.holds(file.name, contents) { is_digest_of(result, entry, contents) }
+  }
+
   bytes = file.read_exact(entry.offset, entry.length) else fail file.error(:changed)
   sha256.sha256(bytes)
 }
 
 fn read_download(folder: io.Folder, known: [Satellite], download: Download) -> Reading {
+  claim never uses files except [files.read]
+
+  // The frames are all those that were parsed from the download's own index, in that order.
+  claim if result is :frames(whose, good) {
+    whose == download and any index.parse(text, _, size) returned entries {
+      good.map(frame => frame.entry) == entries
+        and size == download.stat.size
+        and any io.Folder.read_text(_, path, _) returned found {
+          path == index_name(download.name) and found == text
+        }
+    }
+  }
+
+  claim every contents: List<u8> {
+    if result is :frames(_, good) and io.holds(folder.name_of(download.name), contents) {
+      every frame in good { is_digest_of(frame.digest, frame.entry, contents) }
+    }
+  }
+
   name = download.name
   text = folder.read_text(index_name(name)) catch e {
     return :unusable(Problem { name, reason: "its index can't be read: {e.reason}" })

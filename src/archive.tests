@@ -35,6 +35,19 @@ test "frames are read from downloads at any depth, and sorted by satellite" {
   expect archive.unindexed == ["notes.txt"] and archive.problems.is_empty()
 }
 
+test "a frame's digest covers all of its bytes, and none of the station's" {
+  frame = "x".repeat(each(0, 256, 1114, 4096, 65_536, 1 << 20)) + "!"
+  put("1", "head{frame}tail")
+  put(
+    "1.index.csv",
+    header + """
+      A,7,1970-01-01T00:00:00Z,good,4,{frame.size}
+      ,,,damaged,{4 + frame.size},4
+      """,
+  )
+  expect scanned().receptions[0].sightings == [sighting(0, 7, frame)]
+}
+
 test "a download that can't be checked contributes no frames" {
   for name in ["cut", "denied", "gone", "link", "long"] { put("{name}.index.csv", one_frame) }
   put("cut", "on")

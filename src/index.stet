@@ -3,8 +3,10 @@ import csv
 import time
 import ./satellites { Counter, Satellite }
 
+pub type Length = Size where it > 0
+
 // A frame that arrived intact. `satellite` is a position in the list of satellites.
-pub data Entry { satellite: Size, counter: Counter, time: Moment, offset: Size, length: Size }
+pub data Entry { satellite: Size, counter: Counter, time: Moment, offset: Size, length: Length }
 
 type Status = good | damaged
 

@@ -7,10 +7,11 @@ import server/scenarios {
 }
 
 const header = "satellite,wraps_at,frame_interval,time_tolerance\n"
+const index_header = "satellite,counter,time,status,offset,length\n"
 
 // Writes a download with a frame for each letter, one a second. A `?` arrived damaged.
 fn write_download(name: Str, first_counter: Int, first_second: Int, letters: Str) {
-  var rows = "satellite,counter,time,status,offset,length\n"
+  var rows: Text = index_header
   for at, letter in letters.bytes {
     heard_at = time.format(Moment.from_seconds(first_second + at))
     status = if letter == '?' { "damaged" } else { "good" }
@@ -78,10 +79,7 @@ test "the preview says which files are near an unclear restart" with scenarios {
     write_download("a", 0, 10, "a")
     write_file("in/b", "aa")
     row = "AURORA,0,1970-01-01T00:00:10Z,good"
-    write_file(
-      "in/b.index.csv",
-      "satellite,counter,time,status,offset,length\n{row},0,1\n{row},1,1",
-    )
+    write_file("in/b.index.csv", "{index_header}{row},0,1\n{row},1,1")
     stdout = run_command("in").stdout
     expect stdout.contains("  a: near an unclear restart\n  b: near an unclear restart\n")
     expect stdout.ends_with(
@@ -148,6 +146,26 @@ test "pruning shows the preview, and moves just the redundant files" with scenar
 
     again = run_command(prune_command).stdout
     expect again.ends_with("{shown.cut_text("\n\n").1 else "?"}\nMoved 0 files.\n")
+  })
+}
+
+test "long copies that differ in any one byte both stay" with scenarios {
+  with_archive(() => {
+    frame = List.filled(1115, u8('x'))
+    row = "AURORA,0,1970-01-01T00:00:00Z,good,0,{frame.size}"
+    for name in ["a", "b"] {
+      write_file("in/{name}", frame)
+      write_file("in/{name}.index.csv", index_header + row)
+    }
+
+    expect run_command("in").stdout.contains("Redundant: 1 file")
+
+    var other = frame
+    other[each(0, 256, 557, 1114)] = 'y'
+    write_file("in/b", other)
+    before = all_files()
+    expect run_command(prune_command).stdout.contains("different bytes for 1 frame")
+    expect all_files() == before
   })
 }
 
