@@ -22,6 +22,9 @@ claim never uses files except [
   io.Folder.sync_all,
 ]
 
+// The claim on `move_file` says which folder the name is removed from.
+claim never uses io.Folder.remove except [moving.move_file]
+
 claim before io.Folder.remove(_, removed, _) {
   last moving.has_both_names(_, _, name) returned true and name == removed
 }

@@ -19,16 +19,36 @@ fn parent(name: Str) -> Str {
   if name.cut_last('/') is (folder, some(_)) { folder } else { "" }
 }
 
-fn is_same_file(source: io.Folder, destination: io.Folder, name: Str) -> Bool {
-  source.stat(name) is some(here)
-    and destination.stat(name) is some(there)
-    and here.is_same_file(there)
+// The disk had this name in both folders, and `are_one` is whether it led to the same file.
+spec fn were_compared(source: io.Folder, destination: io.Folder, name: Str, are_one: Bool) -> Bool {
+  any io.Folder.stat(first, first_name) returned some(here) {
+    any io.Folder.stat(second, second_name) returned some(there) {
+      identical(first, source)
+        and first_name == name
+        and identical(second, destination)
+        and second_name == name
+        and are_one == here.is_same_file(there)
+    }
+  }
+}
+
+// Returns none if the name is missing from either folder.
+fn is_same_file(source: io.Folder, destination: io.Folder, name: Str) -> Bool? {
+  here = try source.stat(name)
+  there = try destination.stat(name)
+  here.is_same_file(there)
 }
 
 // A move that's cut off, by a power cut or on a network disk, can leave one file with both names.
 // The folders have to differ, or it would be a single name that's seen through two mounts.
 fn has_both_names(source: io.Folder, destination: io.Folder, name: Str) -> Bool {
-  is_same_file(source, destination, name) and not is_same_file(source, destination, parent(name))
+  claim if succeeds and result {
+    were_compared(source, destination, name, are_one: true)
+      and were_compared(source, destination, parent(name), are_one: false)
+  }
+
+  is_same_file(source, destination, name) == true
+    and is_same_file(source, destination, parent(name)) == false
 }
 
 fn has_room(source: io.Folder, destination: io.Folder, name: Str) -> Bool {
@@ -42,6 +62,14 @@ fn check_room(source: io.Folder, destination: io.Folder, download: Download) {
 }
 
 fn move_file(source: io.Folder, destination: io.Folder, name: Str) {
+  // The old name only goes once the new one is known to be there, and to survive a power cut.
+  claim before io.Folder.remove(folder, removed, _) {
+    identical(folder, source)
+      and removed == name
+      and last has_both_names(source, destination, name) returned true
+      and io.Folder.sync(destination, parent(name)) returned _
+  }
+
   if has_both_names(source, destination, name) {
     destination.sync(parent(name))
     source.remove(name)

@@ -1,3 +1,4 @@
+import file_details
 import system { FakeDisk }
 
 with Fs, Disk, FileInfo, FileControl = FakeDisk.new()
@@ -21,4 +22,37 @@ test "nothing moves if a download or an index has changed since it was read" {
   }) fails Stopped { cause: io.Error { reason: :changed, .. }, moved: 0 }
 
   expect destination.list_names().is_empty()
+}
+
+fn move_name(name: Str, into: Path) {
+  move_file(io.Folder.open_to_edit("in"), io.Folder.open_to_edit(into), name)
+}
+
+// The fake disk can't mount a folder twice, but opening it twice looks the same.
+test "a file's only name isn't removed when it's seen through both folders" {
+  name = each("only", "east/only")
+  Fs.write_file("in/{name}", "precious")
+  expect move_name(name, into: "in") fails io.Error { reason: :exists, .. }
+  expect Fs.files.keys() == ["in/{name}"]
+}
+
+test "a file that has both names loses just the one in the archive" {
+  Fs.write_file("in/east/1", "precious")
+  io.make_folders("out/east")
+  file_details.make_hard_link("in/east/1", "out/east/1")
+  move_name("east/1", into: "out")
+  expect not io.exists("in/east/1") and io.read_text("out/east/1") == "precious"
+}
+
+test "neither an exact copy nor a symbolic link passes for the file's second name" {
+  Fs.write_file("in/1", "precious")
+  io.make_folders("out")
+  if each(true, false) {
+    Fs.write_file("out/1", "precious")
+  } else {
+    file_details.make_symlink("../in/1", "out/1")
+  }
+
+  expect move_name("1", into: "out") fails io.Error { reason: :exists, .. }
+  expect io.read_text("in/1") == "precious"
 }
