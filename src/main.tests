@@ -249,6 +249,32 @@ test "a keeper that goes missing before the last move is noticed" with scenarios
   })
 }
 
+test "a redundant file that gains a frame while others are being moved stays" with scenarios {
+  with_archive(() => {
+    for name in ["first", "second"] { write_download(name, 0, 0, "a") }
+    write_download("keeper", 0, 0, "ab")
+    operation = each(1..=140)
+    (result, was_in_time) = sim.pause_at_file_operation(
+      operation,
+      1m,
+      () => run_command(prune_command),
+      _ => {
+        is_first_on_its_way =
+          read_file("in/first") is none and read_file("in/first.index.csv") is not none
+        if is_first_on_its_way { write_download("second", 0, 0, "abc") }
+        is_first_on_its_way
+      },
+    )
+
+    if operation == 140 { expect was_in_time is none }  // So no operation was left out.
+    if was_in_time == true {
+      expect read_file("in/second") == "abc" and read_file("out/second.index.csv") is none
+      expect result.exit_code == 3
+      expect result.stderr.starts_with("downprune: stopped after moving 1 file: in/second: ")
+    }
+  })
+}
+
 test "an index that was left behind follows its download, and no other does" with scenarios {
   with_archive(() => {
     for name in ["halfway", "lost", "reused"] {

@@ -6,7 +6,18 @@ import ./plan { Plan }
 // `moved` counts the downloads that were moved, with their indexes, before this happened.
 pub data Stopped { cause: io.Error, moved: Size }
 
+spec fn was_seen(folder: io.Folder, name: Str, stat: io.Stat) -> Bool {
+  any io.Folder.stat(asked, path) returned some(found) {
+    identical(asked, folder) and path == name and found == stat
+  }
+}
+
 fn check_unchanged(source: io.Folder, download: Download) {
+  claim if succeeds {
+    was_seen(source, download.name, download.stat)
+      and was_seen(source, index_name(download.name), download.index_stat)
+  }
+
   for (name, seen) in [
     (download.name, download.stat),
     (index_name(download.name), download.index_stat),
@@ -80,11 +91,24 @@ fn move_file(source: io.Folder, destination: io.Folder, name: Str) {
 
 // The index goes last, so that `finish_interrupted` never has to move any frames.
 fn move_download(source: io.Folder, destination: io.Folder, download: Download) {
+  // Earlier moves take time, so it's looked at again just before its own.
+  claim before move_file(_, _, _) { check_unchanged(source, download) returned _ }
+
+  claim before move_file(_, _, name) {
+    name == download.name or move_file(source, destination, download.name) returned _
+  }
+
   check_unchanged(source, download)
   folder = parent(download.name)
   if not folder.is_empty() { destination.make_folders(folder) }
   move_file(source, destination, download.name)
   move_file(source, destination, index_name(download.name))
+}
+
+spec fn is_let_go(name: Str, downloads: [Download], kept: [Bool]) -> Bool {
+  any file, download in downloads {
+    kept.get(file) == false and (name == download.name or name == index_name(download.name))
+  }
 }
 
 // Returns how many downloads it moved. The plan only holds for the files as they were read, and
@@ -102,6 +126,32 @@ pub fn move_extras(
     any file, download in downloads { identical(download, moving) and not chosen.kept[file] }
   }
 
+  claim before io.Folder.rename_new(_, from, to, _, _) {
+    is_let_go(from, downloads, chosen.kept) and to == from
+  }
+
+  claim before io.Folder.remove(_, name, _) { is_let_go(name, downloads, chosen.kept) }
+
+  // None of them is passed over.
+  claim if succeeds {
+    every file, download in downloads {
+      chosen.kept[file] or move_download(source, destination, download) returned _
+    }
+  }
+
+  // Every download is looked at before the first move, and every keeper after the last.
+  claim before move_download(_, _, _) {
+    every download in downloads { check_unchanged(source, download) returned _ }
+  }
+
+  claim if succeeds {
+    after move_download(_, _, _) returned _ {
+      every file, download in downloads {
+        if chosen.kept[file] { check_unchanged(source, download) returned _ }
+      }
+    }
+  }
+
   var moved = 0
   {
     for file, download in downloads {
@@ -115,7 +165,15 @@ pub fn move_extras(
       moved += 1
     }
 
-    for file in chosen.files_where(kept: true) { check_unchanged(source, downloads[file]) }
+    for file, download in downloads {
+      invariant after move_download(_, _, _) returned _ {
+        every done in 0..file {
+          if chosen.kept[done] { check_unchanged(source, downloads[done]) returned _ }
+        }
+      }
+
+      if chosen.kept[file] { check_unchanged(source, download) }
+    }
   } catch cause {
     fail Stopped { cause, moved }
   }

@@ -24,6 +24,17 @@ test "nothing moves if a download or an index has changed since it was read" {
   expect destination.list_names().is_empty()
 }
 
+test "a change is noticed by a file's time or its identity, even if its size is the same" {
+  download = put_download("1")
+  path: Path = "in/{each("1", "1.index.csv")}"
+  var modified = copy download.stat.modified
+  if each(true, false) { io.save(path, "new") } else { modified.seconds += 1 }
+  file_details.set_times(path, modified, modified)
+
+  source = io.Folder.open_to_edit("in")
+  expect check_unchanged(source, download) fails io.Error { reason: :changed, .. }
+}
+
 fn move_name(name: Str, into: Path) {
   move_file(io.Folder.open_to_edit("in"), io.Folder.open_to_edit(into), name)
 }
