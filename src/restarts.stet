@@ -14,6 +14,56 @@ const reach = 3
 // A period whose frames may be from either side of a restart, and the files that have any of them.
 pub data Unclear { from: Moment, to: Moment, files: List<Size> = [] }
 
+// The rule in NOTES.md, for two good rows that follow each other. It has its own 3 and not `reach`,
+// so that a slip in that can't change the claims too.
+spec fn show_unclear_restart(satellite: Satellite, first: Sighting, second: Sighting) -> Bool {
+  step = counter.step(satellite, first, second)
+  tolerance = satellite.tolerance.micros() * 1000
+  first.file == second.file
+    and (step.frames <= 0 or step.slip > tolerance)
+    and step.slip <= 3 * tolerance
+}
+
+spec fn casts_doubt(satellite: Satellite, first: Sighting, second: Sighting, time: Moment) -> Bool {
+  margin = 3 * satellite.tolerance.micros()
+  show_unclear_restart(satellite, first, second)
+    and min(first.time, second.time).micros() - margin <= time.micros()
+    and time.micros() <= max(first.time, second.time).micros() + margin
+}
+
+pub spec fn is_near_unclear_restart(time: Moment, reception: Reception) -> Bool {
+  any at in 1..reception.sightings.size {
+    casts_doubt(reception.satellite, reception.sightings[at - 1], reception.sightings[at], time)
+  }
+}
+
+spec fn is_during(time: Moment, periods: [Unclear]) -> Bool {
+  any period in periods { period.from <= time <= period.to }
+}
+
+spec fn are_apart(periods: [Unclear]) -> Bool {
+  (every period in periods { period.from <= period.to }) and every j in 0..periods.size {
+    every i in 0..j { periods[i].to < periods[j].from }
+  }
+}
+
+spec fn lists_files(period: Unclear, sightings: [Sighting]) -> Bool {
+  (every a in sightings {
+    if period.from <= a.time <= period.to { period.files.has(a.file) }
+  })
+    and every file in period.files {
+      any a in sightings { a.file == file and period.from <= a.time <= period.to }
+    }
+}
+
+// The periods are just the times near an unclear restart, each with just the files that have a
+// frame in it.
+pub spec fn describe(periods: [Unclear], reception: Reception) -> Bool {
+  (every time: Moment {
+    is_during(time, periods) == is_near_unclear_restart(time, reception)
+  }) and every period in periods { lists_files(period, reception.sightings) }
+}
+
 // Whether two frames that one station received in a row show such a restart.
 fn is_unclear(satellite: Satellite, first: Sighting, second: Sighting) -> Bool {
   step = counter.step(satellite, first, second)
@@ -21,10 +71,50 @@ fn is_unclear(satellite: Satellite, first: Sighting, second: Sighting) -> Bool {
   not is_ordinary and step.slip <= reach * nanoseconds(satellite.tolerance)
 }
 
+// A period for each two rows that show an unclear restart.
+fn periods_shown(reception: Reception) -> List<Unclear> {
+  claim every period in result { period.from <= period.to and period.files.is_empty() }
+  claim every time: Moment {
+    is_during(time, result) == is_near_unclear_restart(time, reception)
+  }
+
+  Reception { satellite, sightings } = reception
+  margin = satellite.tolerance * reach
+  var periods = List<Unclear>()
+  for at in 1..sightings.size {
+    invariant every time: Moment {
+      is_during(time, periods) == any done in 1..at {
+        casts_doubt(satellite, sightings[done - 1], sightings[done], time)
+      }
+    }
+
+    first = sightings[at - 1]
+    second = sightings[at]
+    if first.file == second.file and is_unclear(satellite, first, second) {
+      from = min(first.time, second.time) - margin
+      periods.push(Unclear { from, to: max(first.time, second.time) + margin })
+    }
+  }
+
+  periods
+}
+
 fn merged(take periods: List<Unclear>) -> List<Unclear> {
+  proved require every period in periods { period.from <= period.to and period.files.is_empty() }
+  claim are_apart(result) and every period in result { period.files.is_empty() }
+  claim every time: Moment { is_during(time, result) == is_during(time, old periods) }
+
   periods.sort_by(period => period.from)
   var apart = List<Unclear>()
-  for period in take periods {
+  for at, period in periods {
+    invariant are_apart(apart)
+    invariant every each in apart { each.files.is_empty() }
+    invariant every each in apart {
+      every later in at..periods.size { each.from <= periods[later].from }
+    }
+
+    invariant every time: Moment { is_during(time, apart) == is_during(time, periods[..at]) }
+
     if edit apart.last() is some(last) and period.from <= last.to {
       last.to = max(last.to, period.to)
     } else {
@@ -35,28 +125,31 @@ fn merged(take periods: List<Unclear>) -> List<Unclear> {
   apart
 }
 
-// The periods are in order of time, and don't overlap.
 pub fn find_unclear(reception: Reception) -> List<Unclear> {
-  Reception { satellite, sightings } = reception
-  margin = satellite.tolerance * reach
-  var periods = List<Unclear>()
-  for at in 1..sightings.size {
-    first = sightings[at - 1]
-    second = sightings[at]
-    if first.file == second.file and is_unclear(satellite, first, second) {
-      from = min(first.time, second.time) - margin
-      periods.push(Unclear { from, to: max(first.time, second.time) + margin })
-    }
-  }
+  claim describe(result, reception)
+  claim are_apart(result)
 
-  periods = merged(periods)
-  for sighting in sightings {
+  var periods = merged(periods_shown(reception))
+  spec bare = periods
+  for done, sighting in reception.sightings {
+    invariant periods.size == bare.size
+    invariant every i in 0..bare.size {
+      periods[i].from == bare[i].from and periods[i].to == bare[i].to
+    }
+
+    invariant every each in periods { lists_files(each, reception.sightings[..done]) }
+
     at = periods.partition_point(period => period.to < sighting.time)
+    prove every i, each in periods {
+      if each.from <= sighting.time <= each.to { i == at }
+    }
+
     edit period = periods.get(at) else continue
     if period.from <= sighting.time and period.files.last() != sighting.file {
       period.files.push(sighting.file)
     }
   }
 
+  prove every time: Moment { is_during(time, periods) == is_during(time, bare) }
   periods
 }
