@@ -38,6 +38,11 @@ pub spec fn is_whole(frame: [Sighting], all: [Sighting], tolerance: Tolerance) -
   }
 }
 
+// Each copy is close to the one before, so two laps can't be lumped into one disagreement.
+pub spec fn is_chain(frame: [Sighting], tolerance: Tolerance) -> Bool {
+  every at in 1..frame.size { coincide(frame[at - 1], frame[at], tolerance) }
+}
+
 spec fn is_in_order(sorted: [Sighting]) -> Bool {
   every j in 0..sorted.size {
     every i in 0..j {
@@ -63,6 +68,7 @@ pub fn group(sightings: [Sighting], tolerance: Tolerance) -> List<Frame> {
   }
 
   claim every frame in result { is_whole(frame.sightings, sightings, tolerance) }
+  claim every frame in result { is_chain(frame.sightings, tolerance) }
 
   sorted = sightings.sorted_by(sighting => (sighting.counter, sighting.time))
   var frames = List<Frame>(), start = 0
@@ -86,6 +92,7 @@ fn frame_end(sorted: [Sighting], start: Size, tolerance: Tolerance) -> Size {
   proved require is_in_order(sorted)
   claim start < result <= sorted.size and is_boundary(sorted, result, tolerance)
   claim sorted[result - 1].counter == sorted[start].counter
+  claim is_chain(sorted[start..result], tolerance)
 
   for end in start + 1..sorted.size {
     previous = sorted[end - 1]

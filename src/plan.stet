@@ -44,6 +44,38 @@ pub spec fn keeps_disagreements(reception: Reception, kept: [Bool]) -> Bool {
   }
 }
 
+// Every file with a frame near an unclear restart stays.
+pub spec fn keeps_unclear(reception: Reception, kept: [Bool]) -> Bool {
+  every a in reception.sightings {
+    if restarts.is_near_unclear_restart(a.time, reception) { is_kept(a.file, kept) }
+  }
+}
+
+// One of the file's frames is in no other keeper, near an unclear restart, or in a disagreement.
+spec fn calls_for(reception: Reception, file: Int, kept: [Bool]) -> Bool {
+  (any a in reception.sightings {
+    a.file == file
+      and (is_last_copy(a, reception, kept) or restarts.is_near_unclear_restart(a.time, reception))
+  })
+    or any frame: Frame {
+      is_frame_of(frame, reception)
+        and is_disputed(frame, reception.satellite)
+        and holds(frame, file)
+    }
+}
+
+spec fn is_last_copy(a: Sighting, reception: Reception, kept: [Bool]) -> Bool {
+  every b in reception.sightings {
+    if coincide(a, b, reception.satellite.tolerance) and is_kept(b.file, kept) { b.file == a.file }
+  }
+}
+
+spec fn is_frame_of(frame: Frame, reception: Reception) -> Bool {
+  frames.is_whole(frame.sightings, reception.sightings, reception.satellite.tolerance)
+    and frames.is_chain(frame.sightings, reception.satellite.tolerance)
+    and every a in frame.sightings { reception.sightings.has(a) }
+}
+
 spec fn holds(frame: Frame, file: Int) -> Bool {
   any a in frame.sightings { a.file == file }
 }
@@ -77,16 +109,15 @@ spec fn has_reason(file: Int, surveys: [Survey], kept: [Bool]) -> Bool {
   }
 }
 
-// The survey's frames are the reception's sightings, with each frame's copies all together.
+// The survey's frames are the reception's sightings, with each frame's copies all together, and its
+// unclear restarts are the ones that those show.
 spec fn describes(survey: Survey, reception: Reception) -> Bool {
   survey.satellite == reception.satellite
     and (every a in reception.sightings {
       any frame in survey.frames { frame.sightings.has(a) }
     })
-    and every frame in survey.frames {
-      frames.is_whole(frame.sightings, reception.sightings, reception.satellite.tolerance)
-        and every a in frame.sightings { reception.sightings.has(a) }
-    }
+    and restarts.describe(survey.unclear, reception)
+    and every frame in survey.frames { is_frame_of(frame, reception) }
 }
 
 fn Survey.of(reception: Reception) -> Survey {
@@ -186,6 +217,16 @@ pub fn make(receptions: [Reception], sizes: [Size]) -> Plan {
   claim result.kept.size == sizes.size
   claim every reception in receptions { loses_nothing(reception, result.kept) }
   claim every reception in receptions { keeps_disagreements(reception, result.kept) }
+  claim every reception in receptions { keeps_unclear(reception, result.kept) }
+  claim every file, stays in result.kept {
+    if stays {
+      any reception in receptions { calls_for(reception, file, result.kept) }
+    }
+  }
+
+  // The preview takes its reasons from the surveys.
+  claim result.surveys.size == receptions.size
+    and every at, reception in receptions { describes(result.surveys[at], reception) }
 
   claim every file, stays in result.kept {
     if any survey in result.surveys { is_in_doubt(file, survey) } { stays }
@@ -210,6 +251,18 @@ pub fn make(receptions: [Reception], sizes: [Size]) -> Plan {
     if kept[file] { has_reason(file, surveys, kept) }
   } by {
     reason_is_real(file, surveys, needs, kept)
+  }
+
+  prove every at in 0..receptions.size { keeps_unclear(receptions[at], kept) } by {
+    unclear_files_stay(receptions[at], surveys[at], kept)
+  }
+
+  prove every file in 0..kept.size {
+    if kept[file] {
+      any reception in receptions { calls_for(reception, file, kept) }
+    }
+  } by {
+    reason_was_received(file, receptions, surveys, kept)
   }
 
   Plan { kept, surveys }
