@@ -9,12 +9,21 @@ pub data Step {
   slip: i128,
 }
 
-spec fn frames_after(satellite: Satellite, from: Sighting, to: Sighting, laps: Int) -> Int {
+pub spec fn frames_after(satellite: Satellite, from: Sighting, to: Sighting, laps: Int) -> Int {
   to.counter - from.counter + laps * satellite.wraps_at
 }
 
-spec fn slip_after(satellite: Satellite, from: Sighting, to: Sighting, frames: Int) -> Int {
+pub spec fn slip_after(satellite: Satellite, from: Sighting, to: Sighting, frames: Int) -> Int {
   ((to.time.micros() - from.time.micros()) * 1000 - frames * satellite.frame_interval).abs()
+}
+
+// More than fit between any two times, since a lap takes over 4 ms.
+pub type Laps = Int where -(1 << 56) <= it <= 1 << 56
+
+// The two frames could be from one run, with the counter wrapping this many times between them.
+pub spec fn are_in_step(satellite: Satellite, from: Sighting, to: Sighting, laps: Laps) -> Bool {
+  slip_after(satellite, from, to, frames_after(satellite, from, to, laps))
+    <= satellite.tolerance.micros() * 1000
 }
 
 // Returns the step that best fits both counters and both times, if there was no restart between.

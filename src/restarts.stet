@@ -14,14 +14,18 @@ const reach = 3
 // A period whose frames may be from either side of a restart, and the files that have any of them.
 pub data Unclear { from: Moment, to: Moment, files: List<Size> = [] }
 
+// The counter advances in step with the times.
+spec fn look_ordinary(satellite: Satellite, first: Sighting, second: Sighting) -> Bool {
+  step = counter.step(satellite, first, second)
+  step.frames > 0 and step.slip <= satellite.tolerance.micros() * 1000
+}
+
 // The rule in NOTES.md, for two good rows that follow each other. It has its own 3 and not `reach`,
 // so that a slip in that can't change the claims too.
 spec fn show_unclear_restart(satellite: Satellite, first: Sighting, second: Sighting) -> Bool {
-  step = counter.step(satellite, first, second)
-  tolerance = satellite.tolerance.micros() * 1000
   first.file == second.file
-    and (step.frames <= 0 or step.slip > tolerance)
-    and step.slip <= 3 * tolerance
+    and not look_ordinary(satellite, first, second)
+    and counter.step(satellite, first, second).slip <= 3 * satellite.tolerance.micros() * 1000
 }
 
 spec fn casts_doubt(satellite: Satellite, first: Sighting, second: Sighting, time: Moment) -> Bool {
@@ -152,4 +156,45 @@ pub fn find_unclear(reception: Reception) -> List<Unclear> {
 
   prove every time: Moment { is_during(time, periods) == is_during(time, bare) }
   periods
+}
+
+// The harm that all this has to prevent. Say that the satellite restarted between two rows of an
+// index. If a frame from before and one from after could pass for copies, then either the rows look
+// like any others, or both frames are near an unclear restart. So three tolerances are enough.
+pub proof fn lookalikes_are_in_doubt(
+  reception: Reception,
+  at: Size,
+  earlier: Sighting,
+  later: Sighting,
+  earlier_laps: counter.Laps,
+  later_laps: counter.Laps,
+) {
+  require 0 < at < reception.sightings.size
+
+  spec satellite = reception.satellite
+  spec first = reception.sightings[at - 1]
+  spec second = reception.sightings[at]
+  spec tolerance = satellite.tolerance.micros()
+
+  require first.file == second.file
+
+  // Each frame is from the same run as one row, and so was sent on that side of the other row.
+  require counter.are_in_step(satellite, earlier, first, earlier_laps)
+  require counter.are_in_step(satellite, second, later, later_laps)
+  require earlier.time.micros() <= second.time.micros() + tolerance
+  require later.time.micros() >= first.time.micros() - tolerance
+
+  require frames.coincide(earlier, later, satellite.tolerance)
+
+  claim look_ordinary(satellite, first, second)
+    or (is_near_unclear_restart(earlier.time, reception)
+      and is_near_unclear_restart(later.time, reception))
+
+  spec step = counter.step(satellite, first, second)
+  spec across = counter.frames_after(satellite, first, second, -earlier_laps - later_laps)
+  prove counter.slip_after(satellite, first, second, across) <= 3 * tolerance * 1000
+  prove step.slip <= counter.slip_after(satellite, first, second, across)
+  prove look_ordinary(satellite, first, second)
+    or (casts_doubt(satellite, first, second, earlier.time)
+      and casts_doubt(satellite, first, second, later.time))
 }
