@@ -22,6 +22,7 @@
 - A station whose clock is out by more than the tolerance gets a run of its own. Its frames aren't compared with the others'.
 - A counter that pauses between passes, or drifts by more than the tolerance during a silence, begins a new run. A restart that happens to fit the old count is shown as a gap or a wrap. Runs and gaps are only reported, and don't decide which files stay.
 - Damaged frames count for nothing, so a download with no good frame is redundant.
+- A damaged row only shows that an index reaches its download's end if no good row follows it. If it runs past that end, it also has to start inside the download, and be no longer than that index's longest good frame.
 - A file with no index is listed and left alone, and doesn't change the exit code. Links inside the archive aren't followed.
 - Nothing is moved if a name in the destination is taken, or if any download or index has changed since it was read.
 - A command waits while another is moving files in the same archive. Folders that become empty stay.

@@ -36,8 +36,14 @@ pub BadIndex is Shown {
 
 fn whole_number(cell: Str) -> Size? { Size.of(try cell.parse_digits(10)) }
 
-// Returns the offset just past the row's frame.
-fn Row.end(self) -> Int? { (try whole_number(@offset)) + (try whole_number(@length)) }
+// Returns the offset just past a damaged row's bytes, unless its cells look garbled. A download may
+// end partway through a frame, so a row that's no longer than a frame can run past its end.
+fn Row.believable_end(self, download_size: Size, longest_frame: Size) -> Int? {
+  offset = try whole_number(@offset)
+  length = try whole_number(@length)
+  is_partial_frame = offset < download_size and length <= longest_frame
+  if offset + length <= download_size or is_partial_frame { offset + length } else { none }
+}
 
 fn Row.entry(self, known: [Satellite], download_size: Int) -> Entry {
   satellite = known.find_where(each => each.name == @satellite) else fail Mistake.unknown_satellite
@@ -53,16 +59,33 @@ fn Row.entry(self, known: [Satellite], download_size: Int) -> Entry {
 
 // Returns the good frames, in the index's order.
 pub fn parse(text: Str, known: [Satellite], download_size: Size) -> List<Entry> {
-  var entries = List<Entry>(), listed_bytes = 0, reader = csv.named_reader(text, ',')
+  claim if succeeds {
+    every entry in result {
+      entry.satellite < known.size
+        and entry.counter < known[entry.satellite].wraps_at
+        and entry.offset + entry.length <= download_size
+    }
+  }
+
+  var entries = List<Entry>(), reader = csv.named_reader(text, ',')
+  var good_end = 0, trailer_end = 0, longest_frame: Size = 0
   while reader.next() {
     row = reader.decode<Row>()
-    if row.end() is some(end) { listed_bytes = max(listed_bytes, end) }
-    if row.status is :damaged { continue }
+    if row.status is :damaged {
+      end = row.believable_end(download_size, longest_frame) else continue
+      trailer_end = max(trailer_end, end)
+      continue
+    }
+
     entry = row.entry(known, download_size) catch e { fail BadIndex.bad_row(reader.line, e) }
     entries.push(entry)
+    good_end = max(good_end, entry.offset + entry.length)
+    longest_frame = max(longest_frame, entry.length)
+    trailer_end = 0  // Whatever the damaged rows so far said, they weren't the download's last.
   }
 
   // An index that was cut short would make a download look redundant when it isn't.
+  listed_bytes = max(good_end, trailer_end)
   if listed_bytes < download_size { fail BadIndex.stops_short(download_size - listed_bytes) }
   entries
 }

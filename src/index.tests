@@ -59,6 +59,24 @@ test "an index has to reach the end of its download" {
   expect complaint(frame + ",,,damaged,7,7") == "accepted"
 }
 
+test "a garbled damaged row doesn't hide that an index was cut short" {
+  first = "A,1,2027-01-07T12:00:00Z,good,0,2\n"
+  for place in ["2,60000", "60000,2", "8,2", "6,3"] {
+    expect complaint("{first},,,damaged,{place}") == "it leaves out the download's last 6 bytes"
+  }
+
+  third = "A,3,2027-01-07T12:00:02Z,good,4,2\n"
+  rows = "{first},,,damaged,{each(0..10)},{each(0, 1, 2, 6, 60_000)}\n{third}"
+  expect complaint(rows) == "it leaves out the download's last 2 bytes"
+  expect complaint(rows + "A,4,2027-01-07T12:00:03Z,good,6,2") == "accepted"
+}
+
+test "the row that reaches the end doesn't have to be the last" {
+  frame = "A,1,2027-01-07T12:00:00Z,good"
+  expect complaint("{frame},4,4\n{frame},0,4") == "accepted"
+  expect complaint("{frame},0,4\n,,,damaged,4,4\n,,,damaged,0,1\n,,,damaged,,") == "accepted"
+}
+
 test "a damaged index never names bytes outside its download" (position: u8, new_byte: u8?) {
   var bytes =
     concat([header, "A,1,2027-01-07T12:00:00Z,good,0,4\nB,2,2027-01-07T12:00:01Z,good,4,4"])
