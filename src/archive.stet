@@ -96,7 +96,7 @@ fn Archive.add(edit self, take reading: Reading) {
 }
 
 // Moving an index or satellites.csv as if it were a download would harm the files that stay.
-fn can_be_download(name: Str) -> Bool {
+pub fn can_be_download(name: Str) -> Bool {
   name != satellites_name and not name.ends_with(index_suffix)
 }
 

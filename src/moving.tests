@@ -67,3 +67,18 @@ test "neither an exact copy nor a symbolic link passes for the file's second nam
   expect move_name("1", into: "out") fails io.Error { reason: :exists, .. }
   expect io.read_text("in/1") == "precious"
 }
+
+test "a file that only looks like a moved download's index stays" {
+  for name in ["1.index.csv", "satellites.csv", "folder"] {
+    Fs.write_file("in/{index_name(name)}", "")
+  }
+
+  file_details.make_symlink("folder.index.csv", "in/link.index.csv")
+  for name in ["1.index.csv", "satellites.csv", "folder/1", "link"] {
+    Fs.write_file("out/{name}", "")
+  }
+
+  source = io.Folder.open_to_edit("in")
+  expect finish_interrupted(source, io.Folder.open_to_edit("out")) == 0
+  expect source.list_names().size == 4
+}
