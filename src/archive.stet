@@ -81,13 +81,42 @@ fn read_download(folder: io.Folder, known: [Satellite], download: Download) -> R
   :frames(download, good)
 }
 
+spec fn sightings_of(good: [GoodFrame], satellite: Int, file: Size) -> [Sighting] {
+  good.filter(frame => frame.entry.satellite == satellite).map(frame => {
+    Sighting { file, counter: frame.entry.counter, time: frame.entry.time, digest: frame.digest }
+  })
+}
+
 fn Archive.add(edit self, take reading: Reading) {
+  // A download that can't be checked is neither planned for, nor stands in for anything.
+  claim if old reading is :unusable(problem) {
+    identical(self, Archive { ..old self, problems: @problems })
+      and @problems == old @problems + [problem]
+  }
+
+  // Each frame is credited to its own satellite and its own file.
+  claim if old reading is :frames(download, good) {
+    @downloads == old @downloads + [download]
+      and @receptions.size == (old @receptions).size
+      and every at, before in old @receptions {
+        @receptions[at].satellite == before.satellite
+          and @receptions[at].sightings
+            == before.sightings + sightings_of(good, at, (old @downloads).size)
+      }
+  }
+
   match take reading {
     :unusable(problem) => @problems.push(problem)
     :frames(download, good) => {
       file = @downloads.size
       @downloads.push(download)
-      for GoodFrame { entry, digest } in good {
+      for done, GoodFrame { entry, digest } in good {
+        invariant @receptions.size == (old @receptions).size
+        invariant every at, before in old @receptions {
+          @receptions[at].satellite == before.satellite
+            and @receptions[at].sightings == before.sightings + sightings_of(good[..done], at, file)
+        }
+
         sighting = Sighting { file, counter: entry.counter, time: entry.time, digest }
         @receptions[entry.satellite].sightings.push(sighting)
       }

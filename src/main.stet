@@ -22,8 +22,10 @@ claim never uses files except [
   io.Folder.sync_all,
 ]
 
-// The claim on `move_file` says which folder the name is removed from.
+// The claims of these functions say which names may go, and from which folder.
 claim never uses io.Folder.remove except [moving.move_file]
+claim never uses io.Folder.rename_new except [moving.move_file]
+claim never uses moving.move_file except [moving.move_extras, moving.finish_interrupted]
 
 claim before io.Folder.remove(_, removed, _) {
   last moving.has_both_names(_, _, name) returned true and name == removed
@@ -79,6 +81,20 @@ fn preview(path: Path) {
 }
 
 fn prune(path: Path, move_to: Path) {
+  // The plan that's carried out was made from this folder's scan, and has been shown.
+  claim before moving.move_extras(source, _, downloads, carried_out) {
+    any archive.scan(scanned, _) returned contents {
+      identical(scanned, source)
+        and downloads == contents.downloads
+        and (any plan.make(receptions, _) returned made {
+          receptions == contents.receptions and identical(made, carried_out)
+        })
+        and any report.preview(_, shown) returned text {
+          identical(shown, carried_out) and print(text) returned _
+        }
+    }
+  }
+
   // A later run could otherwise choose a moved file as a keeper, and move the real one.
   if io.is_within(move_to, path) or io.is_within(path, move_to) {
     fail cannot_start("neither ARCHIVE nor --move-to can be inside the other")

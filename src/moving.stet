@@ -184,6 +184,8 @@ pub fn move_extras(
 // Completes what an earlier run left half done. It may not have synced its last move, or may have
 // moved a download without its index. Returns how many indexes were left behind.
 pub fn finish_interrupted(source: io.Folder, destination: io.Folder) -> Size {
+  claim before move_file(_, _, name) { name.ends_with(archive.index_suffix) }
+
   // The scan will report these.
   var unreadable = Set<Text>()
   entries = source.walk("", _ => true, (name, _) => { _ = unreadable.add(name) })
