@@ -1,10 +1,12 @@
 // These tests run the real main on a simulated machine.
+import random
 import sim
 import time
 import server/scenarios {
   CommandResult, check_concurrent, main_host, read_file, remove_file, run_command, start_command,
   write_file,
 }
+import ./stations { Recording }
 
 const header = "satellite,wraps_at,frame_interval,time_tolerance\n"
 const index_header = "satellite,counter,time,status,offset,length\n"
@@ -146,6 +148,37 @@ test "pruning shows the preview, and moves just the redundant files" with scenar
 
     again = run_command(prune_command).stdout
     expect again.ends_with("{shown.cut_text("\n\n").1 else "?"}\nMoved 0 files.\n")
+  })
+}
+
+test "a made-up archive keeps just the files that what was really sent calls for" (seed: u32)
+    with scenarios {
+  with_archive(() => {
+    var rng = random.new(seed)
+    all = List.filled_by(16, at => Recording(edit rng, "station{at % 3}/{at}"))
+    write_file("in/satellites.csv", header + stations.satellite_rows())
+    for file in all {
+      write_file("in/{file.name}", file.bytes)
+      write_file("in/{file.name}.index.csv", file.index)
+    }
+
+    before = all_files()
+    expect run_command(prune_command).exit_code
+      == if all.all(file => file.is_sound) { 0 } else { 1 }
+    sound = all.filter(file => file.is_sound)
+    moved = sound.filter(file => read_file("in/{file.name}") is none)
+    expect all_files() == after_moving(before, moved.map(file => file.name[..]))
+
+    everything = sound.flat_map(file => file.good)
+    for file in sound {
+      other_keepers = sound.filter(other => other.name != file.name and not moved.has(other))
+      is_needed = file.good.any(frame => not other_keepers.any(other => other.good.has(frame)))
+      is_disputed = file.good.any(frame => {
+        everything.any(other => other.is_same_frame(frame) and other.is_altered != frame.is_altered)
+      })
+
+      expect moved.has(file) == not (is_needed or is_disputed)
+    }
   })
 }
 
