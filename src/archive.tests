@@ -67,6 +67,22 @@ test "a download that can't be checked contributes no frames" {
   ]
 }
 
+test "an index that's a link isn't followed" {
+  put("1", "one")
+  put("rows", one_frame)
+  file_details.make_symlink("rows", "in/1.index.csv")
+  expect scanned().problems
+    == [Problem { name: "1", reason: "it or its index isn't a regular file" }]
+}
+
+test "a download that shrinks after it was found contributes no frames" {
+  put("1", "one")
+  put("1.index.csv", one_frame)
+  download = scanned().downloads[0]
+  put("1", "on")
+  expect read_download(io.Folder.open_to_read("in"), known, download) is :unusable(_)
+}
+
 test "an index or satellites.csv is never taken for a download" {
   for name in ["satellites.csv", "satellites.csv.index.csv", "satellites.csv.index.csv.index.csv"] {
     put(name, if name == "satellites.csv" { "one" } else { one_frame })

@@ -1,4 +1,5 @@
 // These tests run the real main on a simulated machine.
+import file_details
 import random
 import sim
 import time
@@ -72,6 +73,15 @@ test "the preview says which files disagree, and on what" with scenarios {
     )
     expect stdout.ends_with(
       "  disagreement: different bytes for 2 frames, first for counter 2 at 1970-01-01T00:00:02.000Z, in a, b\n"
+    )
+  })
+}
+
+test "the preview gives the earliest of the frames whose times are too far apart" with scenarios {
+  with_archive(() => {
+    for at, name in ["a", "b", "c"] { write_download(name, 255, 2 * at, "xy") }
+    expect run_command("in").stdout.ends_with(
+      "  disagreement: times too far apart for 2 frames, first for counter 255 at 1970-01-01T00:00:00.000Z, in a, b, c\n"
     )
   })
 }
@@ -182,6 +192,18 @@ test "a made-up archive keeps just the files that what was really sent calls for
   })
 }
 
+test "of two downloads with the same good frames, the smaller stays" with scenarios {
+  with_archive(() => {
+    (small, large) = each(("a", "b"), ("b", "a"))
+    write_download(small, 0, 0, "a?")
+    write_file("in/{large}", "header:a")
+    write_file("in/{large}.index.csv", index_header + "AURORA,0,1970-01-01T00:00:00Z,good,7,1")
+    before = all_files()
+    expect run_command(prune_command).exit_code == 0
+    expect all_files() == after_moving(before, [large])
+  })
+}
+
 test "long copies that differ in any one byte both stay" with scenarios {
   with_archive(() => {
     frame = List.filled(1115, u8('x'))
@@ -209,6 +231,26 @@ test "a file that can't be checked stays, while the others are pruned" with scen
     before = all_files()
     expect run_command(prune_command).exit_code == 1
     expect all_files() == after_moving(before, ["north/1"])
+  })
+}
+
+test "so do a folder and an index that can't be read" with scenarios {
+  with_archive(() => {
+    write_overlapping_passes()
+    before = all_files()
+    (path, line) = each(
+      ("in/east", "east: the folder can't be read"),
+      ("in/east/1.index.csv", "east/1: its index can't be read"),
+    )
+    main_host().edit_disk(disk => {
+      with Fs, Disk, FileInfo, FileControl = edit disk {
+        file_details.chmod(system.any_path(path), 0)
+      }
+    })
+
+    result = run_command(prune_command)
+    expect result.exit_code == 1 and result.stdout.contains("Left alone: 1 file\n  {line}")
+    expect all_files() == after_moving(before, ["west/2"])
   })
 }
 

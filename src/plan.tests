@@ -44,6 +44,19 @@ test "every file with a copy of a disputed frame stays, even if it's outvoted" {
   expect kept_of(4, agreeing + [heard(3, 5, 5000, contents: 1)]) == [true, true, false, true]
 }
 
+test "a long chain of passes gets the fewest files, however often the counter wraps" {
+  // Each frame is in two files in a row, and the odd ones are enough, though they're larger.
+  var sightings = List<Sighting>()
+  for file in 0..=60 {
+    first = max(file - 1, 0) * 100
+    sightings += pass(file, first, min(file + 1, 60) * 100 - 1, first * 1000)
+  }
+
+  sizes: List<Size> = List.filled_by(61, file => 1 + file % 2)
+  expect make([Reception { satellite: aurora, sightings }], sizes).kept
+    == List.filled_by(61, file => file % 2 == 1)
+}
+
 fn kept_under(sky: Sky) -> List<Bool> { make([sky.reception], List.filled(sky.files.size, 1)).kept }
 
 test "no frame that was really sent is lost, however the satellite restarts" (seed: u32) {

@@ -53,6 +53,22 @@ test "a long chain of overlapping files gets the best answer" {
   expect chosen_files(needs, List.filled(3000, 1)).size == 1000
 }
 
+test "satellites that pass at the same time don't crowd out each other's candidates" {
+  // Each has a chain of five files, of which the second and fourth are enough, though they're
+  // large.
+  var needs = List<Need>()
+  for link in 0..4 {
+    for satellite in 0..12 { needs.push([5 * satellite + link, 5 * satellite + link + 1]) }
+  }
+
+  sizes: List<Size> = List.filled_by(60, file => if file % 5 is 1 | 3 { 9 } else { 1 })
+  expect chosen_files(needs, sizes).size == 24
+}
+
+test "there's room for every choice of the ten files that README.md promises" {
+  expect usual_width >= 1 << 10
+}
+
 test "with ten files, it does as well as trying every choice" (seed: u32) {
   var rng = random.new(seed)
   needs = random_needs(edit rng, 10)
