@@ -111,7 +111,6 @@ fn Archive.add(edit self, take reading: Reading) {
       file = @downloads.size
       @downloads.push(download)
       for done, GoodFrame { entry, digest } in good {
-        invariant @receptions.size == (old @receptions).size
         invariant every at, before in old @receptions {
           @receptions[at].satellite == before.satellite
             and @receptions[at].sightings == before.sightings + sightings_of(good[..done], at, file)

@@ -240,6 +240,12 @@ pub fn make(receptions: [Reception], sizes: [Size]) -> Plan {
   in_doubt = files_in_doubt(surveys)
   held = List.filled_by(sizes.size, file => in_doubt.has(file))
   needs = needs_of(surveys)
+
+  // Without this, what `choose` requires is only proved by a long search.
+  prove cover.are_sound(needs, sizes.size) by {
+    needs_are_sound(needs, receptions, surveys, sizes.size)
+  }
+
   kept = cover.choose(needs, held, preferred: search.cheapest(needs, held, sizes))
   prove every at in 0..receptions.size {
     loses_nothing(receptions[at], kept) and keeps_disagreements(receptions[at], kept)

@@ -111,8 +111,6 @@ fn merged(take periods: List<Unclear>) -> List<Unclear> {
   periods.sort_by(period => period.from)
   var apart = List<Unclear>()
   for at, period in periods {
-    invariant are_apart(apart)
-    invariant every each in apart { each.files.is_empty() }
     invariant every each in apart {
       every later in at..periods.size { each.from <= periods[later].from }
     }
@@ -136,25 +134,20 @@ pub fn find_unclear(reception: Reception) -> List<Unclear> {
   var periods = merged(periods_shown(reception))
   spec bare = periods
   for done, sighting in reception.sightings {
-    invariant periods.size == bare.size
-    invariant every i in 0..bare.size {
-      periods[i].from == bare[i].from and periods[i].to == bare[i].to
+    // Only the periods' files change, and they're right for the sightings so far.
+    invariant periods.size == bare.size and every i, each in periods {
+      each.from == bare[i].from
+        and each.to == bare[i].to
+        and lists_files(each, reception.sightings[..done])
     }
-
-    invariant every each in periods { lists_files(each, reception.sightings[..done]) }
 
     at = periods.partition_point(period => period.to < sighting.time)
-    prove every i, each in periods {
-      if each.from <= sighting.time <= each.to { i == at }
-    }
-
     edit period = periods.get(at) else continue
     if period.from <= sighting.time and period.files.last() != sighting.file {
       period.files.push(sighting.file)
     }
   }
 
-  prove every time: Moment { is_during(time, periods) == is_during(time, bare) }
   periods
 }
 
@@ -190,11 +183,7 @@ pub proof fn lookalikes_are_in_doubt(
     or (is_near_unclear_restart(earlier.time, reception)
       and is_near_unclear_restart(later.time, reception))
 
-  spec step = counter.step(satellite, first, second)
+  // From one row to the other by way of the two frames, each of three steps slips by a tolerance.
   spec across = counter.frames_after(satellite, first, second, -earlier_laps - later_laps)
   prove counter.slip_after(satellite, first, second, across) <= 3 * tolerance * 1000
-  prove step.slip <= counter.slip_after(satellite, first, second, across)
-  prove look_ordinary(satellite, first, second)
-    or (casts_doubt(satellite, first, second, earlier.time)
-      and casts_doubt(satellite, first, second, later.time))
 }

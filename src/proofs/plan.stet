@@ -1,6 +1,17 @@
 // The lemmas that lead from a choice that meets every need to the plan's claims.
 part of plan
 
+proof fn needs_are_sound(needs: [Need], receptions: [Reception], surveys: [Survey], files: Int) {
+  require surveys.size == receptions.size
+  require every at, reception in receptions { describes(surveys[at], reception) }
+  require every need in needs { is_needed(need, surveys) }
+  require every reception in receptions {
+    every a in reception.sightings { a.file < files }
+  }
+
+  claim cover.are_sound(needs, files)
+}
+
 proof fn reason_is_real(file: Int, surveys: [Survey], needs: [Need], kept: [Bool]) {
   require every need in needs { is_needed(need, surveys) }
   claim if any need in needs { cover.is_last_holder(file, need, kept) } {
@@ -28,14 +39,6 @@ proof fn is_safe(reception: Reception, survey: Survey, needs: [Need], kept: [Boo
   prove every frame in survey.frames {
     every a in frame.sightings {
       if is_disputed(frame, survey.satellite) { is_kept(a.file, kept) }
-    }
-  }
-
-  prove every frame in survey.frames {
-    every a in frame.sightings {
-      any b in frame.sightings {
-        is_kept(b.file, kept) and stands_in(a, b, survey.satellite.tolerance)
-      }
     }
   }
 
