@@ -35,6 +35,13 @@ test "a change is noticed by a file's time or its identity, even if its size is 
   expect check_unchanged(source, download) fails io.Error { reason: :changed, .. }
 }
 
+// The claims share this with the code, so they wouldn't notice a slip in it.
+test parent {
+  "1"           => ""
+  "east/1"      => "east"
+  "east/2027/1" => "east/2027"
+}
+
 fn move_name(name: Str, into: Path) {
   move_file(io.Folder.open_to_edit("in"), io.Folder.open_to_edit(into), name)
 }
