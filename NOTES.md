@@ -5,6 +5,7 @@
 - **How rough are the times, and where does a counter wrap?** Guessing could lose frames, so the operator states both for each satellite, with its frame interval.
 - **Is a small set few files or few bytes?** Here it's the fewest files, and then the fewest bytes.
 - **What about a restart that the times are too rough to show?** If an index shows it, every file with a frame near it stays. If none does, two frames with the same counter, the same bytes and times within the tolerance count as one, since nothing tells them apart.
+- **Can a damaged row show that an index is complete?** Its offset and length may be garbled. Here they're only believed if they're plausible (see below), so a download whose index ends in a garbled row is left alone. An index that's cut just after a wrong but plausible row can't be told from a whole one.
 
 ## Rules that must always hold
 1. Every good frame that I had before pruning is still in my archive afterward.
@@ -24,5 +25,5 @@
 - Damaged frames count for nothing, so a download with no good frame is redundant.
 - A damaged row only shows that an index reaches its download's end if no good row follows it. If it runs past that end, it also has to start inside the download, and be no longer than that index's longest good frame.
 - A file with no index is listed and left alone, and doesn't change the exit code. Links inside the archive aren't followed.
-- Nothing is moved if a name in the destination is taken, or if any download or index has changed since it was read.
+- Nothing is moved if a name in the destination is taken, or if any download or index has changed since it was read. A redundant file that changes while others are being moved stays, and the command stops there.
 - A command waits while another is moving files in the same archive. Folders that become empty stay.

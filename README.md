@@ -49,30 +49,40 @@ Beside each download NAME, at any depth, `NAME.index.csv` lists its frames in th
     satellite,counter,time,status,offset,length
     AURORA,252,2027-01-07T12:00:00.0Z,good,0,17
 
-- `status` is `good` or `damaged`. A damaged row's other cells may hold anything.
+- `status` is `good` or `damaged`. A damaged row's other cells may hold anything, quoted as usual in CSV.
 - `offset` and `length` locate the bytes that the satellite sent, without any header of the station's.
 - The rows have to reach the end of the download, so that a cut-off index is noticed. List a trailer as a damaged row.
 
 Two good frames are *copies* if they have the same satellite and counter, and times within the tolerance. One stands in for the other only if their bytes have the same SHA-256 too.
 
 ## What's proved, and what's only tested
-Proved, for any frames that were read:
+Proved of the reading:
+- A download's frames are all those that were parsed from its own index, and each lies inside the download.
+- Each frame's SHA-256 is of all of its bytes and no others, if the download doesn't change while it's read.
+- Each frame is credited to its own file, and to the satellite that it was parsed as. A download that was found to be unusable adds no frames, and isn't one of those that the plan decides on.
+
+Proved of the plan, for any frames that were read:
 - Every good frame has a copy with the same SHA-256 in a file that's kept.
 - If two copies have different SHA-256s, both files are kept.
-- A file that was found to be near an unclear restart is kept.
-- Every other keeper is in a disagreement, or is the only keeper with some frame.
+- Every file with a frame near an unclear restart, as NOTES.md defines that, is kept. Just those times and files are found.
+- Every keeper has a frame that's in no other keeper, is in a disagreement, or is near an unclear restart.
+- If two good rows that follow each other in an index show a restart, and a frame from the run before it could pass for one from the run after, both count as near an unclear restart. That assumes that each frame's time agrees with its run's row to within the tolerance. NOTES.md says which restart can't be seen.
 - From one frame to another, the counter is unwrapped by the number of laps that best fits their times.
 
 Proved of the moves:
-- The mover only picks downloads that the plan it was given doesn't keep. That it then moves just those and their indexes is only tested.
 - A preview makes, moves and removes nothing.
-- No file is written to, and every move uses the call that refuses a name that's taken. A name is only removed just after a check that the destination has that very file, which an interrupted move can cause. That check is only tested.
+- The plan that's carried out was made from the scan of that archive, and its preview has been printed.
+- The mover only renames or removes the downloads that the plan doesn't keep, and their indexes. Finishing an interrupted move only touches names that end in `.index.csv`.
+- Each download and index is checked for a change before the first move, a redundant one again as its turn comes, and every keeper once all the moves have succeeded. The check compares size, modification time and inode, so it misses a change that keeps all three.
+- No file is written to, and every move uses the call that refuses a name that's taken.
+- A name is only removed from the archive, and only after the disk has shown that very file in a different folder of the destination, and that folder has been synced. An interrupted move can leave a file with both names.
 
 Only tested:
-- Reading the indexes and downloads, leaving alone those that can't be checked, and passing the plan on to the preview and the mover.
-- That restarts stay apart, and finding the unclear ones. This is checked against a simulated satellite whose frames all have the same bytes. NOTES.md says which restart can't be seen.
+- Finding the downloads, gathering their readings, and parsing satellites.csv and the indexes. That includes noticing an index that was cut short, and deciding that a file can't be checked.
+- The whole command, against made-up stations that know what was sent, and many quick restarts, against a simulated satellite whose frames all have the same bytes.
 - That the set is the smallest possible, which is compared with trying every set. If more than 10 files that it has to choose among overlap at once, it may settle for a larger one.
-- The runs and gaps.
+- The runs, the gaps and the preview's words.
+- That moved files arrive in the destination, and which indexes an interrupted move left behind.
 - Kills, power cuts, failing disks, two commands at once, and files that change meanwhile.
 
 It reads every good frame, and needs about 150 bytes of memory for each copy. 11 million small frames took 6 seconds and 1.7 GB on four cores.
