@@ -71,6 +71,15 @@ test "a garbled damaged row doesn't hide that an index was cut short" {
   expect complaint(rows + "A,4,2027-01-07T12:00:03Z,good,6,2") == "accepted"
 }
 
+test "two stray quotes don't hide the good rows between them" {
+  rows = """
+    "x,,,damaged,0,2
+    A,1,2027-01-07T12:00:00Z,good,2,4
+    y",,,damaged,6,2
+    """
+  expect complaint(rows) == "line 2: a quoted cell takes in lines that may be good frames' rows"
+}
+
 test "the row that reaches the end doesn't have to be the last" {
   frame = "A,1,2027-01-07T12:00:00Z,good"
   expect complaint("{frame},4,4\n{frame},0,4") == "accepted"
