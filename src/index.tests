@@ -1,3 +1,5 @@
+import random
+
 const header = "satellite,counter,time,status,offset,length\n"
 
 const known: List<Satellite> = [
@@ -93,4 +95,43 @@ test "a damaged index never names bytes outside its download" (position: u8, new
   if new_byte is some(byte) { bytes[at] = byte } else { bytes.truncate(at) }
   entries = parse(bytes.utf8_lossy(), known, 8) catch _ { return }
   expect entries.size == 2 and entries.all(entry => entry.offset + entry.length <= 8)
+}
+
+// `good` has the offsets of the good frames, which are a byte long.
+data MadeUp { text: Text, good: List<Int>, download_size: Size }
+
+// An index that begins and ends with a good row. The damaged rows have garbage in the same column.
+fn garbled_index(seed: u32, is_quoted: Bool) -> MadeUp {
+  pieces: List<Text> = ["\"", "\"", "\"", ",", "\n", "\r\n", "x", "damaged", "7"]
+  var rng = random.new(seed), text: Text = "{header.trim()},note\n", good = List<Int>()
+  download_size = 2 + rng.below(6)
+  column = [0, 1, 2, 4, 5, 6][rng.below(6)]
+  for at in 0..download_size {
+    var cells: List<Text> = ["A", "{at}", "2027-01-07T12:00:00Z", "good", "{at}", "1", ""]
+    if 0 < at < download_size - 1 and rng.below(2) == 0 {
+      garbage = List.filled_by(rng.below(3), _ => pieces[rng.below(pieces.size)]).join("")
+      cells[column] = if is_quoted { "\"{garbage.replace("\"", "\"\"")}\"" } else { garbage }
+      cells[3] = "damaged"
+    } else {
+      good.push(at)
+    }
+
+    text.add("{cells.join(",")}\n")
+  }
+
+  MadeUp { text, good, download_size }
+}
+
+test "whatever its damaged rows hold, an index is refused or gives every good frame" (seed: u32) {
+  for variant in 0..50 {
+    made_up = garbled_index(seed +% u32(variant), is_quoted: false)
+    entries = parse(made_up.text, known, made_up.download_size) catch _ { continue }
+    expect entries.map(entry => Int(entry.offset)) == made_up.good
+  }
+}
+
+test "it isn't refused if their cells are quoted" (seed: u32) {
+  made_up = garbled_index(seed, is_quoted: true)
+  entries = parse(made_up.text, known, made_up.download_size)
+  expect entries.map(entry => Int(entry.offset)) == made_up.good
 }
