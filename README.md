@@ -49,7 +49,7 @@ Beside each download NAME, at any depth, `NAME.index.csv` lists its frames in th
     satellite,counter,time,status,offset,length
     AURORA,252,2027-01-07T12:00:00.0Z,good,0,17
 
-- `status` is `good` or `damaged`. A damaged row's other cells may hold anything, quoted as usual in CSV.
+- `status` is `good` or `damaged`. A damaged row's other cells may hold any UTF-8 text, quoted as usual in CSV. But no cell may have both a line break and the word `good`, since that's how rows look between two stray quotes.
 - `offset` and `length` locate the bytes that the satellite sent, without any header of the station's.
 - The rows have to reach the end of the download, so that a cut-off index is noticed. List a trailer as a damaged row.
 

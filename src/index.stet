@@ -21,6 +21,7 @@ pub table Mistake   | message: Str {
   bad_time          | "the time has to look like 2027-01-07T12:00:00.250Z"
   bad_place         | "offset and length have to be whole numbers, and length can't be 0"
   past_end          | "the frame runs past the end of the download"
+  hidden_rows       | "a quoted cell takes in lines that may be good frames' rows"
 }
 
 pub type BadIndex = bad_row(line: Int, Mistake) | stops_short(unlisted_bytes: Int)
@@ -57,6 +58,13 @@ fn Row.entry(self, known: [Satellite], download_size: Int) -> Entry {
   Entry { satellite, counter, time: heard_at, offset, length }
 }
 
+// All that's between two stray quotes reads as one cell, even if it's other rows.
+fn check_no_rows_hidden(cells: [Text], line: Int) {
+  if cells.any(cell => cell.has('\n') and cell.contains(Status.good.name)) {
+    fail BadIndex.bad_row(line, :hidden_rows)
+  }
+}
+
 // Returns the good frames, in the index's order.
 pub fn parse(text: Str, known: [Satellite], download_size: Size) -> List<Entry> {
   claim if succeeds {
@@ -69,7 +77,9 @@ pub fn parse(text: Str, known: [Satellite], download_size: Size) -> List<Entry> 
 
   var entries = List<Entry>(), reader = csv.named_reader(text, ',')
   var good_end = 0, trailer_end = 0, longest_frame: Size = 0
+  check_no_rows_hidden(reader.names, line: 1)
   while reader.next() {
+    check_no_rows_hidden(reader.row, reader.line)
     row = reader.decode<Row>()
     if row.status is :damaged {
       end = row.believable_end(download_size, longest_frame) else continue

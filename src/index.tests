@@ -80,6 +80,9 @@ test "two stray quotes don't hide the good rows between them" {
     y",,,damaged,6,2
     """
   expect complaint(rows) == "line 2: a quoted cell takes in lines that may be good frames' rows"
+
+  text = "{header.trim()},\"note\nA,1,2027-01-07T12:00:00Z,good,0,4,x\"\n,,,damaged,4,4,"
+  expect parse(text, known, 8) fails BadIndex.bad_row(1, :hidden_rows)
 }
 
 test "the row that reaches the end doesn't have to be the last" {
