@@ -39,6 +39,17 @@ test "a frame from before a quick restart doesn't stand in for one from after it
   expect kept_of(2, both + [heard(1, 1, 1000)]) == [true, true]
 }
 
+test "nor does it when a stray row comes between the two boots" {
+  both = [heard(0, 0, 0), heard(0, 99, 1000), heard(0, 0, 2000), heard(0, 1, 3000)]
+  expect kept_of(2, both + [heard(1, 1, 1000)]) == [true, true]
+}
+
+test "one lap doesn't stand in for two that were given the same time" {
+  one_lap = List.filled_by(256, at => heard(0, u8(at), 0))
+  two_laps = List.filled_by(512, at => heard(1, u8.wrap(at), 0))
+  expect make([Reception { satellite: aurora, sightings: one_lap + two_laps }], [256, 512]).kept[1]
+}
+
 test "every file with a copy of a disputed frame stays, even if it's outvoted" {
   agreeing = pass(0, 0, 9, 0) + pass(1, 0, 9, 0) + pass(2, 0, 4, 0)
   expect kept_of(4, agreeing + [heard(3, 5, 5000, contents: 1)]) == [true, true, false, true]
