@@ -51,6 +51,25 @@ pub spec fn keeps_unclear(reception: Reception, kept: [Bool]) -> Bool {
   }
 }
 
+// Two rows of one index may be two frames, however alike they look. No file goes on the strength of
+// a copy that could be either.
+pub spec fn keeps_ambiguous(reception: Reception, kept: [Bool]) -> Bool {
+  rows = reception.sightings
+  tolerance = reception.satellite.tolerance
+  every i, first in rows {
+    every j, second in rows {
+      every a in rows {
+        if i != j
+            and first.file == second.file
+            and coincide(a, first, tolerance)
+            and coincide(a, second, tolerance) {
+          is_kept(a.file, kept)
+        }
+      }
+    }
+  }
+}
+
 // One of the file's frames is in no other keeper, near an unclear restart, or in a disagreement.
 spec fn calls_for(reception: Reception, file: Int, kept: [Bool]) -> Bool {
   (any a in reception.sightings {
@@ -218,6 +237,7 @@ pub fn make(receptions: [Reception], sizes: [Size]) -> Plan {
   claim every reception in receptions { loses_nothing(reception, result.kept) }
   claim every reception in receptions { keeps_disagreements(reception, result.kept) }
   claim every reception in receptions { keeps_unclear(reception, result.kept) }
+  claim every reception in receptions { keeps_ambiguous(reception, result.kept) }
   claim every file, stays in result.kept {
     if stays {
       any reception in receptions { calls_for(reception, file, result.kept) }

@@ -75,6 +75,11 @@ test "no frame that was really sent is lost, however the satellite restarts" (se
   expect sky.frames_in(kept_under(sky)) == sky.all_frames()
 }
 
+test "nor is one lost when an index shows that the times can't tell laps apart" (seed: u32) {
+  sky = Sky(seed, stations: 4, restarts: false).with_coarse_times()
+  expect sky.frames_in(kept_under(sky)) == sky.all_frames()
+}
+
 test "no smaller set of files has every frame that was really received" (seed: u32) {
   sky = Sky(seed, stations: 7, restarts: false)
   kept = kept_under(sky)

@@ -59,6 +59,20 @@ pub fn Sky.new(seed: u32, stations: Size, restarts: Bool) -> Sky {
   sky
 }
 
+// The same files, from stations that all round their times down to 40 s, which is over a lap. One
+// more file has every eighth frame, and so shows a counter twice at each of those times.
+pub fn Sky.with_coarse_times(self) -> Sky {
+  files = @files + [@sent.filter(frame => frame.ms % 8000 == 0)]
+  var reception = Reception { satellite: @reception.satellite }
+  for file, received in files {
+    for frame in received {
+      reception.sightings.push(heard(file, u8(frame.number % wraps_at), frame.ms / 40_000 * 40_000))
+    }
+  }
+
+  Sky { sent: @sent, files, reception }
+}
+
 // The frames that these files really have.
 pub fn Sky.frames_in(self, kept: [Bool]) -> Set<Sent> {
   var found = Set<Sent>()
