@@ -17,7 +17,7 @@
 7. No file is kept without a reason.
 
 ## Other rules
-- A restart is *unclear* if, between two good rows of one index, the counter doesn't advance in step with the times, but is within three tolerances of doing so. A repeated or out-of-order row counts. Every file with a frame within three tolerances of those rows stays.
+- A restart is *unclear* if, from one good row of an index to the next, the counter doesn't advance in step with the times, but is within three tolerances of doing so. A repeated or out-of-order row counts. It's also unclear if any two good rows of one index have the same counter, and times within three tolerances, as when the times are too coarse to tell laps apart. Every file with a frame within three tolerances of those rows stays.
 - In a disagreement, every file with a copy of that frame stays, even if most agree.
 - Copies also disagree if a chain of close times links two that are further apart than the tolerance.
 - A station whose clock is out by more than the tolerance gets a run of its own. Its frames aren't compared with the others'.

@@ -42,7 +42,7 @@ At its top, `satellites.csv` describes each frame counter. If a satellite has se
 
 - `wraps_at` is how many values the counter has, such as 16384 for 14 bits.
 - `frame_interval` is the time from one frame to the next, such as `1.25ms`.
-- `time_tolerance` is the most by which two stations' times for one frame can differ. It has to be at least `1ms`, and under a quarter of the time that the counter takes to wrap.
+- `time_tolerance` is the most by which two stations' times for one frame can differ, and the most by which the time between two frames can be out. So if times are rounded, allow for that. It has to be at least `1ms`, and under a quarter of the time that the counter takes to wrap.
 
 Beside each download NAME, at any depth, `NAME.index.csv` lists its frames in the order that they arrived:
 
@@ -64,6 +64,7 @@ Proved of the reading:
 Proved of the plan, for any frames that were read:
 - Every good frame has a copy with the same SHA-256 in a file that's kept.
 - If two copies have different SHA-256s, both files are kept.
+- If a frame could be a copy of either of two rows in one index, its file is kept.
 - Every file with a frame near an unclear restart, as NOTES.md defines that, is kept. Just those times and files are found.
 - Every keeper has a frame that's in no other keeper, is in a disagreement, or is near an unclear restart.
 - If two good rows that follow each other in an index show a restart, and a frame from the run before it could pass for one from the run after, both count as near an unclear restart. That assumes that each frame's time agrees with its run's row to within the tolerance. NOTES.md says which restart can't be seen.
@@ -85,4 +86,4 @@ Only tested:
 - That moved files arrive in the destination, and which indexes an interrupted move left behind.
 - Kills, power cuts, failing disks, two commands at once, and files that change meanwhile.
 
-It reads every good frame, and needs about 150 bytes of memory for each copy. 11 million small frames took 6 seconds and 1.7 GB on four cores.
+It reads every good frame, and needs about 160 bytes of memory for each copy. 11 million small frames took 8 seconds and 1.8 GB on four cores.

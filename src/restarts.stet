@@ -2,7 +2,10 @@
 //
 // Usually a restart moves the counter a long way, so that frames with one counter value are far
 // apart in time. After one that moves it only a little, such as the second of two quick reboots,
-// a frame from before and one from after can pass for copies of each other.
+// a frame from before and one from after can pass for copies of each other. So can frames from
+// two laps, if the times are too coarse, and that's treated as a restart too.
+part proofs/restarts
+
 import ./counter
 import ./frames { Reception, Sighting }
 import ./satellites { Satellite, nanoseconds }
@@ -35,10 +38,35 @@ spec fn casts_doubt(satellite: Satellite, first: Sighting, second: Sighting, tim
     and time.micros() <= max(first.time, second.time).micros() + margin
 }
 
-pub spec fn is_near_unclear_restart(time: Moment, reception: Reception) -> Bool {
+spec fn is_near_jump(time: Moment, reception: Reception) -> Bool {
   any at in 1..reception.sightings.size {
     casts_doubt(reception.satellite, reception.sightings[at - 1], reception.sightings[at], time)
   }
+}
+
+spec fn are_close(satellite: Satellite, a: Moment, b: Moment) -> Bool {
+  (a.micros() - b.micros()).abs() <= 3 * satellite.tolerance.micros()
+}
+
+// The rule in NOTES.md, for any two good rows.
+spec fn show_repeat(satellite: Satellite, first: Sighting, second: Sighting) -> Bool {
+  first.file == second.file
+    and first.counter == second.counter
+    and are_close(satellite, first.time, second.time)
+}
+
+spec fn is_near_repeat(time: Moment, reception: Reception) -> Bool {
+  any i, first in reception.sightings {
+    any j, second in reception.sightings {
+      i != j
+        and show_repeat(reception.satellite, first, second)
+        and are_close(reception.satellite, first.time, time)
+    }
+  }
+}
+
+pub spec fn is_near_unclear_restart(time: Moment, reception: Reception) -> Bool {
+  is_near_jump(time, reception) or is_near_repeat(time, reception)
 }
 
 spec fn is_during(time: Moment, periods: [Unclear]) -> Bool {
@@ -75,12 +103,10 @@ fn is_unclear(satellite: Satellite, first: Sighting, second: Sighting) -> Bool {
   not is_ordinary and step.slip <= reach * nanoseconds(satellite.tolerance)
 }
 
-// A period for each two rows that show an unclear restart.
-fn periods_shown(reception: Reception) -> List<Unclear> {
+// A period for each two rows that follow each other, and show an unclear restart.
+fn periods_of_jumps(reception: Reception) -> List<Unclear> {
   claim every period in result { period.from <= period.to and period.files.is_empty() }
-  claim every time: Moment {
-    is_during(time, result) == is_near_unclear_restart(time, reception)
-  }
+  claim every time: Moment { is_during(time, result) == is_near_jump(time, reception) }
 
   Reception { satellite, sightings } = reception
   margin = satellite.tolerance * reach
@@ -98,6 +124,73 @@ fn periods_shown(reception: Reception) -> List<Unclear> {
       from = min(first.time, second.time) - margin
       periods.push(Unclear { from, to: max(first.time, second.time) + margin })
     }
+  }
+
+  periods
+}
+
+spec fn is_no_later(a: Sighting, b: Sighting) -> Bool {
+  a.file < b.file
+    or (a.file == b.file
+      and (a.counter < b.counter or (a.counter == b.counter and a.time <= b.time)))
+}
+
+spec fn is_ordering(rows: [Size], sightings: [Sighting]) -> Bool {
+  (every row in rows { row < sightings.size })
+    and (every row in 0..sightings.size { rows.has(row) })
+    and every j in 0..rows.size {
+      every i in 0..j {
+        rows[i] != rows[j] and is_no_later(sightings[rows[i]], sightings[rows[j]])
+      }
+    }
+}
+
+// The sightings' positions, so ordered that one file's rows for one counter come together.
+fn rows_by_counter(sightings: [Sighting]) -> List<Size> {
+  claim is_ordering(result, sightings)
+
+  var rows: List<Size> = List.filled_by(sightings.size, row => row)
+  spec unsorted = rows
+  prove every row in 0..sightings.size { unsorted[row] == row and unsorted.has(row) }
+  rows.sort_by(row => (sightings[row].file, sightings[row].counter, sightings[row].time))
+  proof permutation_distinct(rows, unsorted, row => row)
+  rows
+}
+
+spec fn is_near_neighbors(time: Moment, reception: Reception, rows: [Size], at: Int) -> Bool {
+  first = reception.sightings[rows[at - 1]]
+  second = reception.sightings[rows[at]]
+  show_repeat(reception.satellite, first, second)
+    and (are_close(reception.satellite, first.time, time)
+      or are_close(reception.satellite, second.time, time))
+}
+
+// A period for each counter that one index lists again sooner than a lap allows.
+fn periods_of_repeats(reception: Reception) -> List<Unclear> {
+  claim every period in result { period.from <= period.to and period.files.is_empty() }
+  claim every time: Moment { is_during(time, result) == is_near_repeat(time, reception) }
+
+  Reception { satellite, sightings } = reception
+  margin = satellite.tolerance * reach
+  rows = rows_by_counter(sightings)
+  var periods = List<Unclear>()
+  for at in 1..rows.size {
+    invariant every time: Moment {
+      is_during(time, periods)
+        == any done in 1..at { is_near_neighbors(time, reception, rows, done) }
+    }
+
+    first = sightings[rows[at - 1]]
+    second = sightings[rows[at]]
+    if first.file == second.file
+        and first.counter == second.counter
+        and second.time - first.time <= margin {
+      periods.push(Unclear { from: first.time - margin, to: second.time + margin })
+    }
+  }
+
+  prove every time: Moment { is_during(time, periods) == is_near_repeat(time, reception) } by {
+    repeats_are_neighbors(time, reception, rows)
   }
 
   periods
@@ -131,7 +224,7 @@ pub fn find_unclear(reception: Reception) -> List<Unclear> {
   claim describe(result, reception)
   claim are_apart(result)
 
-  var periods = merged(periods_shown(reception))
+  var periods = merged(periods_of_jumps(reception) + periods_of_repeats(reception))
   spec bare = periods
   for done, sighting in reception.sightings {
     // Only the periods' files change, and they're right for the sightings so far.

@@ -36,6 +36,14 @@ test "so does one that repeats, or falls a little behind its times" {
   expect unclear_in([heard(0, 0, 100_000), heard(0, 1, 107_001)]).is_empty()
 }
 
+test "so does one that an index lists again too soon, whatever rows are between" {
+  start = [heard(0, 0, 100_000), heard(0, 99, 101_000)]
+  expect unclear_in(start + [heard(0, 0, 106_000)]) == [(94, 112, [0])]
+  expect unclear_in(start + [heard(0, 0, 94_000)]) == [(88, 106, [0])]
+  expect unclear_in(start + [heard(0, 0, 106_001)]).is_empty()
+  expect unclear_in(start + [heard(1, 0, 100_000)]).is_empty()
+}
+
 test "periods that overlap are merged, whatever their order" {
   expect unclear_in([
     heard(0, 0, 500_000),
