@@ -257,7 +257,7 @@ test "so do a folder and an index that can't be read" with scenarios {
 test "nothing moves if a name in the destination is taken" with scenarios {
   with_archive(() => {
     write_overlapping_passes()
-    taken = each("out/west/2", "out/west/2.index.csv")
+    taken = each("out/west/2", "out/west/2.index.csv", "out/west")
     write_file(taken, "precious")
     before = all_files()
     result = run_command(prune_command)
