@@ -266,6 +266,22 @@ test "nothing moves if a name in the destination is taken" with scenarios {
   })
 }
 
+test "whatever is in the destination, either every extra moves or none does" with scenarios {
+  with_archive(() => {
+    write_download("keeper", 0, 0, "ab")
+    extras = ["a", "b/c/d"]
+    for name in extras { write_download(name, 0, 0, "a") }
+    name = each("a", "a.index.csv", "b", "b/c", "b/c/d", "b/c/d.index.csv", "b/d", "c")
+    is_folder = each(true, false)
+    write_file(if is_folder { "out/{name}/precious" } else { "out/{name}" }, "precious")
+    is_in_the_way = name is not "b/d" | "c" and not (is_folder and name is "b" | "b/c")
+
+    before = all_files()
+    expect run_command(prune_command).exit_code == if is_in_the_way { 3 } else { 0 }
+    expect all_files() == if is_in_the_way { before } else { after_moving(before, extras) }
+  })
+}
+
 test "the destination has to be apart from the archive, and on its disk" with scenarios {
   with_archive(() => {
     write_overlapping_passes()
