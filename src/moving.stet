@@ -70,6 +70,15 @@ fn check_room(source: io.Folder, destination: io.Folder, download: Download) {
   for name in [download.name, index_name(download.name)] {
     if not has_room(source, destination, name) { fail destination.error(name, :exists) }
   }
+
+  var folder = parent(download.name)
+  while not folder.is_empty() {
+    if destination.stat(folder) is some(found) and found.kind is not :folder {
+      fail destination.error(folder, :not_folder)
+    }
+
+    folder = parent(folder)
+  }
 }
 
 fn move_file(source: io.Folder, destination: io.Folder, name: Str) {
