@@ -89,3 +89,8 @@ test "a file that only looks like a moved download's index stays" {
   expect finish_interrupted(source, io.Folder.open_to_edit("out")) == 0
   expect source.list_names().size == 4
 }
+
+test "nor does one that would be the index of . or .. get in the way" {
+  Fs.write_file("in/{each("..index.csv", "east/...index.csv")}", "")
+  expect finish_interrupted(io.Folder.open_to_edit("in"), io.Folder.open_or_create("out")) == 0
+}
