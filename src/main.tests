@@ -234,6 +234,19 @@ test "a file that can't be checked stays, while the others are pruned" with scen
   })
 }
 
+test "so does a stray file, whatever its name" with scenarios {
+  with_archive(() => {
+    write_overlapping_passes()
+    stem = each("", ".", "..", "...", " ", "east", "satellites.csv", ".index.csv", "a\\b")
+    write_file("in/{each("", "west/")}{stem}.index.csv", "")
+    before = all_files()
+    shown = run_command("in")
+    expect run_command(prune_command)
+      == CommandResult { ..shown, stdout: "{shown.stdout}\nMoved 2 files.\n" }
+    expect shown.exit_code == 1 and all_files() == after_moving(before, ["north/1", "west/2"])
+  })
+}
+
 test "so do a folder and an index that can't be read" with scenarios {
   with_archive(() => {
     write_overlapping_passes()
