@@ -220,7 +220,9 @@ pub fn finish_interrupted(source: io.Folder, destination: io.Folder) -> Size {
 
 fn was_left_behind(source: io.Folder, destination: io.Folder, name: Str) -> Bool {
   download = name.strip_suffix(archive.index_suffix) else return false
-  if download.is_empty() or download.ends_with("/") { return false }
+
+  // No file has these names.
+  if download.split('/').last() is some("" | "." | "..") { return false }
   archive.can_be_download(download)
     and source.stat(download) is none
     and destination.stat(download)?.kind == :file
