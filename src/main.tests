@@ -137,6 +137,14 @@ const prune_command = "in --move-to out"
 // Every file on the machine, with its contents.
 fn all_files() -> Map<Text, List<u8>> { main_host().edit_disk(disk => disk.files) }
 
+fn set_mode(path: Str, mode: Int) {
+  main_host().edit_disk(disk => {
+    with Fs, Disk, FileInfo, FileControl = edit disk {
+      file_details.chmod(system.any_path(path), mode)
+    }
+  })
+}
+
 // Those files, once these downloads have been moved.
 fn after_moving(files: Map<Text, List<u8>>, downloads: [Str]) -> Map<Text, List<u8>> {
   Map.of_pairs(files.map((name, contents) => {
@@ -255,12 +263,7 @@ test "so do a folder and an index that can't be read" with scenarios {
       ("in/east", "east: the folder can't be read"),
       ("in/east/1.index.csv", "east/1: its index can't be read"),
     )
-    main_host().edit_disk(disk => {
-      with Fs, Disk, FileInfo, FileControl = edit disk {
-        file_details.chmod(system.any_path(path), 0)
-      }
-    })
-
+    set_mode(path, 0)
     result = run_command(prune_command)
     expect result.exit_code == 1 and result.stdout.contains("Left alone: 1 file\n  {line}")
     expect all_files() == after_moving(before, ["west/2"])
@@ -396,6 +399,22 @@ test "an index that was left behind follows its download, and no other does" wit
     expect result.stdout.starts_with("Finished an earlier move of 1 file.\n")
     expect result.stderr == "downprune: 3 files couldn't be checked\n"
     expect all_files() == after_moving(before, ["halfway"])
+  })
+}
+
+test "an index that can't follow its download is a move that stopped early" with scenarios {
+  with_archive(() => {
+    for name in ["east/1", "west/1"] {
+      write_download(name, 0, 0, "ab")
+      remove_file("in/{name}")
+      write_file("out/{name}", "ab")
+    }
+
+    set_mode("out/west", 0o555)
+    result = run_command(prune_command)
+    expect read_file("out/east/1.index.csv") is not none
+    expect result.exit_code == 3
+    expect result.stderr.starts_with("downprune: stopped while finishing any earlier move: ")
   })
 }
 
