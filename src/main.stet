@@ -95,6 +95,9 @@ fn prune(path: Path, move_to: Path) {
     }
   }
 
+  // `run` reports an io.Error as a failure to start, so none may escape once a file may have moved.
+  claim if fails io.Error(_) { moving.move_file never called }
+
   // A later run could otherwise choose a moved file as a keeper, and move the real one.
   if io.is_within(move_to, path) or io.is_within(path, move_to) {
     fail cannot_start("neither ARCHIVE nor --move-to can be inside the other")
