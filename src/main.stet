@@ -48,6 +48,7 @@ table Outcome    | exit_code: u8 {
 data Failure { outcome: Outcome, message: Text }
 
 fn cannot_start(message: Str) -> Failure { Failure { outcome: :cannot_start, message } }
+fn unfinished(message: Str) -> Failure { Failure { outcome: :unfinished, message } }
 
 fn read_satellites(folder: io.Folder) -> List<Satellite> {
   text = folder.read_text(archive.satellites_name)
@@ -55,9 +56,7 @@ fn read_satellites(folder: io.Folder) -> List<Satellite> {
 }
 
 fn print(text: Str) {
-  io.write_stdout(text) catch e {
-    fail Failure { outcome: :unfinished, message: "the output was lost: {e.reason}" }
-  }
+  io.write_stdout(text) catch e { fail unfinished("the output was lost: {e.reason}") }
 }
 
 fn show_plan(folder: io.Folder, known: [Satellite]) -> (Archive, Plan) {
@@ -107,15 +106,17 @@ fn prune(path: Path, move_to: Path) {
   _lock = folder.lock()
   known = read_satellites(folder)
   destination = io.Folder.open_or_create(move_to)
-  finished = moving.finish_interrupted(folder, destination)
+  finished = moving.finish_interrupted(folder, destination) catch e {
+    fail unfinished("stopped while finishing any earlier move: {e.unquoted()}")
+  }
+
   if finished > 0 {
     print("Finished an earlier move of {report.count(finished, "file")}.\n\n")
   }
 
-  (found, chosen) = show_plan(folder, known)
+  (found, chosen) = show_plan(folder, known) catch io.Error(e) { fail unfinished(e.unquoted()) }
   moved = moving.move_extras(folder, destination, found.downloads, chosen) catch e {
-    message = "stopped after moving {report.count(e.moved, "file")}: {e.cause.unquoted()}"
-    fail Failure { outcome: :unfinished, message }
+    fail unfinished("stopped after moving {report.count(e.moved, "file")}: {e.cause.unquoted()}")
   }
 
   print("\nMoved {report.count(moved, "file")}.\n")
