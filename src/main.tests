@@ -382,6 +382,30 @@ test "a redundant file that gains a frame while others are being moved stays" wi
   })
 }
 
+test "one that gains a frame just before its own move doesn't leave unnoticed" with scenarios {
+  with_archive(() => {
+    write_download("keeper", 0, 0, "ab")
+    write_download("east/spare", 0, 0, "a")
+    operation = each(1..=140)
+    (result, was_in_time) = sim.pause_at_file_operation(
+      operation,
+      1m,
+      () => run_command(prune_command),
+      _ => {
+        is_still_there = read_file("in/east/spare") is not none
+        if is_still_there { write_download("east/spare", 0, 0, "abc") }
+        is_still_there
+      },
+    )
+
+    if operation == 140 { expect was_in_time is none }  // So no operation was left out.
+    if was_in_time == true and read_file("in/east/spare") != "abc" {
+      expect read_file("out/east/spare") == "abc" and result.exit_code == 3
+      expect result.stderr.starts_with("downprune: stopped after moving 1 file: out/east/spare: ")
+    }
+  })
+}
+
 test "an index that was left behind follows its download, and no other does" with scenarios {
   with_archive(() => {
     for name in ["halfway", "lost", "reused"] {
