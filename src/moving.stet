@@ -12,6 +12,21 @@ spec fn was_seen(folder: io.Folder, name: Str, stat: io.Stat) -> Bool {
   }
 }
 
+// Some disks give a file a new inode when it moves, so this leaves that out.
+spec fn was_seen_moved(folder: io.Folder, name: Str, stat: io.Stat) -> Bool {
+  any io.Folder.stat(asked, path) returned some(found) {
+    identical(asked, folder)
+      and path == name
+      and found.size == stat.size
+      and found.modified == stat.modified
+  }
+}
+
+spec fn has_arrived(destination: io.Folder, download: Download) -> Bool {
+  was_seen_moved(destination, download.name, download.stat)
+    and was_seen_moved(destination, index_name(download.name), download.index_stat)
+}
+
 fn check_unchanged(source: io.Folder, download: Download) {
   claim if succeeds {
     was_seen(source, download.name, download.stat)
@@ -146,6 +161,11 @@ pub fn move_extras(
     every file, download in downloads {
       chosen.kept[file] or move_download(source, destination, download) returned _
     }
+  }
+
+  // What left the archive is what the plan was made from.
+  claim if succeeds {
+    every file, download in downloads { chosen.kept[file] or has_arrived(destination, download) }
   }
 
   // Every download is looked at before the first move, and every keeper after the last.
