@@ -25,5 +25,5 @@
 - Damaged frames count for nothing, so a download with no good frame is redundant.
 - A damaged row only shows that an index reaches its download's end if no good row follows it. If it runs past that end, it also has to start inside the download, and be no longer than that index's longest good frame.
 - A file with no index is listed and left alone, and doesn't change the exit code. Links inside the archive aren't followed.
-- Nothing is moved if a name in the destination is taken, or if any download or index has changed since it was read. A redundant file that changes while others are being moved stays, and the command stops there.
+- Nothing is moved if a name in the destination is taken, or if any download or index has changed since it was read. A redundant file that changes while others are being moved stays, and the command stops there. One that changes after its last check is moved, and then named in an error if it changed before the moves ended.
 - A command waits while another is moving files in the same archive. Folders that become empty stay.

@@ -32,7 +32,7 @@ The folder has to be outside the archive, and on the same disk. If a move is int
 | 0 | Done. |
 | 1 | Done, but some files couldn't be checked. They're listed under "Left alone". |
 | 2 | It couldn't start, as when the arguments or satellites.csv are wrong. |
-| 3 | It stopped early, because a file changed or couldn't be moved, or the output was lost. If a keeper changed, look into that before you delete what was moved. |
+| 3 | It stopped early, because a file changed or couldn't be moved, or the output was lost. If a file changed, in either folder, look into that before you delete what was moved. |
 
 ## The archive
 At its top, `satellites.csv` describes each frame counter. If a satellite has several, as with virtual channels, give each its own name.
@@ -75,6 +75,7 @@ Proved of the moves:
 - The plan that's carried out was made from the scan of that archive, and its preview has been printed.
 - The mover only renames or removes the downloads that the plan doesn't keep, and their indexes. Finishing an interrupted move only touches names that end in `.index.csv`.
 - Each download and index is checked for a change before the first move, a redundant one again as its turn comes, and every keeper once all the moves have succeeded. The check compares size, modification time and inode, so it misses a change that keeps all three.
+- If the moves end without an error, each redundant download and its index have been seen in the destination, with the size and modification time that the plan was made from.
 - No file is written to, and every move uses the call that refuses a name that's taken.
 - A name is only removed from the archive, and only after the disk has shown that very file in a different folder of the destination, and that folder has been synced. An interrupted move can leave a file with both names.
 
@@ -83,7 +84,7 @@ Only tested:
 - The whole command, against made-up stations that know what was sent, and many quick restarts, against a simulated satellite whose frames all have the same bytes.
 - That the set is the smallest possible, which is compared with trying every set. If more than 10 files that it has to choose among overlap at once, it may settle for a larger one.
 - The runs, the gaps and the preview's words.
-- That moved files arrive in the destination, and which indexes an interrupted move left behind.
+- Which indexes an interrupted move left behind, and that those arrive in the destination.
 - Kills, power cuts, failing disks, two commands at once, and files that change meanwhile.
 
 It reads every good frame, and needs about 160 bytes of memory for each copy. 11 million small frames took 8 seconds and 1.8 GB on four cores.

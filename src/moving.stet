@@ -41,6 +41,20 @@ fn check_unchanged(source: io.Folder, download: Download) {
   }
 }
 
+fn check_arrived(destination: io.Folder, download: Download) {
+  claim if succeeds { has_arrived(destination, download) }
+
+  for (name, seen) in [
+    (download.name, download.stat),
+    (index_name(download.name), download.index_stat),
+  ] {
+    found = destination.stat(name) else fail destination.error(name, :missing)
+    if found.size != seen.size or found.modified != seen.modified {
+      fail destination.error(name, :changed)
+    }
+  }
+}
+
 fn parent(name: Str) -> Str {
   if name.cut_last('/') is (folder, some(_)) { folder } else { "" }
 }
@@ -136,7 +150,7 @@ spec fn is_let_go(name: Str, downloads: [Download], kept: [Bool]) -> Bool {
 }
 
 // Returns how many downloads it moved. The plan only holds for the files as they were read, and
-// other programs don't take our lock, so it looks at the keepers before and after.
+// other programs don't take our lock, so it looks at every file before and after.
 pub fn move_extras(
   source: io.Folder,
   destination: io.Folder,
@@ -201,7 +215,11 @@ pub fn move_extras(
         }
       }
 
-      if chosen.kept[file] { check_unchanged(source, download) }
+      if chosen.kept[file] {
+        check_unchanged(source, download)
+      } else {
+        check_arrived(destination, download)
+      }
     }
   } catch cause {
     fail Stopped { cause, moved }
