@@ -5,6 +5,10 @@ with Fs, Disk, FileInfo, FileControl = FakeDisk.new()
 
 fn put_download(name: Str) -> Download {
   for each in [name, index_name(name)] { Fs.write_file("in/{each}", "old") }
+  found_download(name)
+}
+
+fn found_download(name: Str) -> Download {
   stat = io.stat("in/{name}") else panic("it was just written")
   index_stat = io.stat("in/{index_name(name)}") else panic("it was just written")
   Download { name, stat, index_stat }
@@ -33,6 +37,21 @@ test "a change is noticed by a file's time or its identity, even if its size is 
 
   source = io.Folder.open_to_edit("in")
   expect check_unchanged(source, download) fails io.Error { reason: :changed, .. }
+}
+
+test "a keeper that has only just arrived survives a power cut after the moves" {
+  extra = put_download("extra")
+  for name in ["keeper", "keeper.index.csv"] { io.save("in/{name}", "new", durable: false) }
+  io.sync("in")
+
+  source = io.Folder.open_to_edit("in")
+  plan = Plan { kept: [false, true], surveys: [] }
+  destination = io.Folder.open_or_create("out")
+  expect move_extras(source, destination, [extra, found_download("keeper")], plan) == 1
+
+  Disk.restart(each(0..10))
+  expect not io.exists("in/extra")
+  expect io.read_text("in/keeper") == "new" and io.read_text("in/keeper.index.csv") == "new"
 }
 
 // The claims share this with the code, so they wouldn't notice a slip in it.
