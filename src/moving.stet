@@ -177,6 +177,16 @@ pub fn move_extras(
     }
   }
 
+  // No file goes until all those that stand in for it would survive a power cut.
+  claim before move_download(_, _, _) {
+    every file, download in downloads {
+      if chosen.kept[file] {
+        io.Folder.sync(source, download.name) returned _
+          and io.Folder.sync(source, index_name(download.name)) returned _
+      }
+    }
+  }
+
   // What left the archive is what the plan was made from.
   claim if succeeds {
     every file, download in downloads { chosen.kept[file] or has_arrived(destination, download) }
