@@ -75,6 +75,7 @@ Proved of the moves:
 - The plan that's carried out was made from the scan of that archive, and its preview has been printed.
 - The mover only renames or removes the downloads that the plan doesn't keep, and their indexes. Finishing an interrupted move only touches names that end in `.index.csv`.
 - Each download and index is checked for a change before the first move, a redundant one again as its turn comes, and every keeper once all the moves have succeeded. The check compares size, modification time and inode, so it misses a change that keeps all three.
+- Every keeper and its index have been synced before any download is moved.
 - If the moves end without an error, each redundant download and its index have been seen in the destination, with the size and modification time that the plan was made from.
 - No file is written to, and every move uses the call that refuses a name that's taken.
 - A name is only removed from the archive, and only after the disk has shown that very file in a different folder of the destination, and that folder has been synced. An interrupted move can leave a file with both names.

@@ -208,6 +208,13 @@ pub fn move_extras(
   var moved = 0
   {
     for file, download in downloads {
+      if chosen.kept[file] {
+        source.sync(download.name)
+        source.sync(index_name(download.name))
+      }
+    }
+
+    for file, download in downloads {
       check_unchanged(source, download)
       if not chosen.kept[file] { check_room(source, destination, download) }
     }
