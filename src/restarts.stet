@@ -4,8 +4,6 @@
 // apart in time. After one that moves it only a little, such as the second of two quick reboots,
 // a frame from before and one from after can pass for copies of each other. So can frames from
 // two laps, if the times are too coarse, and that's treated as a restart too.
-part proofs/restarts
-
 import ./counter
 import ./frames { Reception, Sighting }
 import ./satellites { Satellite, nanoseconds }
@@ -150,10 +148,7 @@ fn rows_by_counter(sightings: [Sighting]) -> List<Size> {
   claim is_ordering(result, sightings)
 
   var rows: List<Size> = List.filled_by(sightings.size, row => row)
-  spec unsorted = rows
-  prove every row in 0..sightings.size { unsorted[row] == row and unsorted.has(row) }
   rows.sort_by(row => (sightings[row].file, sightings[row].counter, sightings[row].time))
-  proof permutation_distinct(rows, unsorted, row => row)
   rows
 }
 
@@ -163,6 +158,13 @@ spec fn is_near_neighbors(time: Moment, reception: Reception, rows: [Size], at: 
   show_repeat(reception.satellite, first, second)
     and (are_close(reception.satellite, first.time, time)
       or are_close(reception.satellite, second.time, time))
+}
+
+// In that order, it's enough to compare each row with the next.
+proof fn repeats_are_neighbors(time: Moment, reception: Reception, rows: [Size]) {
+  require is_ordering(rows, reception.sightings)
+  claim is_near_repeat(time, reception)
+    == any at in 1..rows.size { is_near_neighbors(time, reception, rows, at) }
 }
 
 // A period for each counter that one index lists again sooner than a lap allows.
