@@ -73,7 +73,7 @@ Proved of the plan, for any frames that were read:
 Proved of the moves:
 - A preview makes, moves and removes nothing.
 - The plan that's carried out was made from the scan of that archive, and its preview has been printed.
-- The mover only renames or removes the downloads that the plan doesn't keep, and their indexes. Finishing an interrupted move only touches names that end in `.index.csv`.
+- The mover only renames or removes the downloads that the plan doesn't keep, and their indexes. Finishing an interrupted move only touches indexes whose download was found to be gone from the archive.
 - Each download and index is checked for a change before the first move, a redundant one again as its turn comes, and every keeper once all the moves have succeeded. The check compares size, modification time and inode, so it misses a change that keeps all three.
 - Every keeper and its index have been synced before any download is moved.
 - If the moves end without an error, each redundant download and its index have been seen in the destination, with the size and modification time that the plan was made from.

@@ -250,6 +250,13 @@ pub fn move_extras(
 pub fn finish_interrupted(source: io.Folder, destination: io.Folder) -> Size {
   claim before move_file(_, _, name) { name.ends_with(archive.index_suffix) }
 
+  // No download that's still in the archive loses its index.
+  claim before move_file(_, _, name) {
+    any io.Folder.stat(asked, download) returned none {
+      identical(asked, source) and name.strip_suffix(archive.index_suffix) == download
+    }
+  }
+
   // The scan will report these.
   var unreadable = Set<Text>()
   entries = source.walk("", _ => true, (name, _) => { _ = unreadable.add(name) })
