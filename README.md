@@ -88,4 +88,4 @@ Only tested:
 - Which indexes an interrupted move left behind, and that those arrive in the destination.
 - Kills, power cuts, failing disks, two commands at once, and files that change meanwhile.
 
-It reads every good frame, and needs about 160 bytes of memory for each copy. 11 million small frames took 8 seconds and 1.8 GB on four cores.
+It reads every good frame whole, and needs about 160 bytes of memory for each copy. 12 million small frames took 8 seconds and 1.8 GB on four cores.
