@@ -1,4 +1,5 @@
 import file_details
+import random
 import system { FakeDisk }
 
 with Fs, Disk, FileInfo, FileControl = FakeDisk.new()
@@ -89,4 +90,66 @@ test "an index or satellites.csv is never taken for a download" {
   }
 
   expect scanned().downloads.is_empty() and scanned().problems.size == 2
+}
+
+data MadeUpRow { is_good: Bool, offset: Int, length: Int }
+
+// Rows that overlap and come in any order. A damaged one may be empty, or run past the end.
+fn made_up_rows(edit rng: random.Rng, size: Int) -> List<MadeUpRow> {
+  List.filled_by(1 + rng.below(6), _ => {
+    is_good = rng.below(2) == 0
+    length = if is_good { 2 + rng.below(3) } else { rng.below(6) }
+    last_offset = if is_good { size - length } else { size }
+    MadeUpRow { is_good, offset: min(rng.below(size + 1), last_offset), length }
+  })
+}
+
+// A slow model of what those rows leave out, which looks at a byte at a time.
+fn left_out(rows: [MadeUpRow], size: Int) -> Text? {
+  lengths = rows.filter(row => row.is_good).map(row => row.length)
+  var is_listed = List.filled(size, false), reached = 0
+  for at, row in rows {
+    end = row.offset + row.length
+    is_trailer = rows[at..].all(later => not later.is_good)
+    is_partial_frame = is_trailer and row.offset < size and lengths.any(each => each >= row.length)
+    if end > size and not is_partial_frame { continue }
+    for byte in row.offset..min(end, size) { is_listed[byte] = true }
+    if row.is_good or is_trailer { reached = max(reached, end) }
+  }
+
+  if reached < size {
+    return "the download's last {(size - reached).with_noun("byte", "bytes")}"
+  }
+
+  for offset in 0..size {
+    length = is_listed[offset..].find(true) else (size - offset)
+    if length > 0 and (lengths.is_empty() or lengths.any(each => each <= length)) {
+      return "{length.with_noun("byte", "bytes")} at offset {offset}"
+    }
+  }
+
+  none
+}
+
+test "a download is left alone just when its index leaves room for another frame" (seed: u32) {
+  var rng = random.new(seed), expected = List<Problem>()
+  for name in 10..30 {
+    size = 4 + rng.below(10)
+    rows = made_up_rows(edit rng, size)
+    lines = rows.map(row => {
+      "A,7,1970-01-01T00:00:00Z,{if row.is_good { "good" } else { "damaged" }},{row.offset},{row.length}"
+    })
+
+    put("{name}", "x".repeat(size))
+    put("{name}.index.csv", header + lines.join("\n"))
+    if left_out(rows, size) is some(what) {
+      expected.push(Problem {
+        name: "{name}",
+        reason: "its index is unsound: it leaves out {what}",
+      })
+    }
+  }
+
+  archive = scanned()
+  expect archive.problems == expected and archive.downloads.size == 20 - expected.size
 }

@@ -13,7 +13,7 @@ const frame_bytes = 300
 // A frame is known by its satellite and the second in which it was sent.
 pub data Heard { satellite: Text, second: Int, is_altered: Bool }
 
-// It isn't sound if its index was cut short, or ends in a garbled row and so looks as if it was.
+// It isn't sound if its index has lost rows, or has a garbled one and so looks as if it has.
 pub data Recording { name: Text, bytes: Text, index: Text, good: List<Heard>, is_sound: Bool }
 
 pub fn Heard.is_same_frame(self, other: Heard) -> Bool {
@@ -25,8 +25,9 @@ pub fn satellite_rows() -> Text { satellites.map(name => "{name},{wraps_at},1s,2
 fn Recording.add(edit self, edit rng: random.Rng, satellite: Str, second: Int) {
   place = "{@bytes.size},{frame_bytes}"
   if rng.below(12) == 0 {
-    @is_sound = rng.below(2) == 0
-    @index.add(",,,damaged,{if @is_sound { place } else { "{@bytes.size},999999" }}\n")
+    is_garbled = rng.below(10) == 0
+    if is_garbled { @is_sound = false }
+    @index.add(",,,damaged,{if is_garbled { "{@bytes.size},999999" } else { place }}\n")
     @bytes.add("?".repeat(frame_bytes))
     return
   }
@@ -37,7 +38,6 @@ fn Recording.add(edit self, edit rng: random.Rng, satellite: Str, second: Int) {
   @index.add("{satellite},{counter},{heard_at},good,{place}\n")
   @bytes.add("x".repeat(frame_bytes - 1) + if is_altered { "y" } else { "x" })
   @good.push(Heard { satellite, second, is_altered })
-  @is_sound = true
 }
 
 pub fn Recording.new(edit rng: random.Rng, name: Str) -> Recording {
@@ -55,10 +55,12 @@ pub fn Recording.new(edit rng: random.Rng, name: Str) -> Recording {
     for satellite in in_view { recording.add(edit rng, satellite, second) }
   }
 
-  if rng.below(12) == 0 {
+  if rng.below(8) == 0 {
     recording.is_sound = false
-    rows = recording.index.lines()
-    recording.index = rows.first_items(1 + rng.below(rows.size - 1)).join("\n")
+    var rows = recording.index.lines()
+    first_lost = 1 + rng.below(rows.size - 1)
+    rows.remove_range(first_lost, min(first_lost + 1 + rng.below(rows.size), rows.size))
+    recording.index = rows.join("\n")
   }
 
   recording
