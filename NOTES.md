@@ -6,7 +6,6 @@
 - **Is a small set few files or few bytes?** Here it's the fewest files, and then the fewest bytes.
 - **What about a restart that the times are too rough to show?** If an index shows it in one of the two ways below, every file with a frame near it stays. Otherwise two frames with the same counter, the same bytes and times within the tolerance count as one. That includes a quick restart with a stray good row in the middle of it, if no index has one counter from both sides. The alternative is to keep every file near any two jumps in quick succession.
 - **Can a damaged row show that an index is complete?** Its offset and length may be garbled. Here they're only believed if they're plausible (see below), so a download whose index ends in a garbled row is left alone. An index that's cut just after a wrong but plausible row can't be told from a whole one. The alternative is to leave alone every download that ends in damage.
-- **Does an index have to list every byte?** Here it doesn't, since stations add headers. So if an index has lost rows from its start or its middle, as when a crash zeroes a block of it, those frames are unknown, and their only copy can be moved out. The alternative is to require a row for each header, or to state their size.
 - **Can a file that can't be checked disagree?** Here it can't, since none of its frames are read. It stays, and so does one file with the other version of the frame, but further copies of that version may go. The alternative is to compare whichever of its frames can be read.
 - **Is there a gap if another run is heard during a silence?** Here the silent run ends, and what follows is a new run, with no gap shown. So one stray frame, or a station with a wrong clock, can hide a gap. The alternative is to let a run resume, which would show some restarts as gaps.
 - **May other programs write to the archive during a prune?** Here they shouldn't. A change is noticed by a file's size, modification time and inode, so an edit in place that puts the time back isn't. Nor is a station that goes on writing to a moved file after the command ends. The alternatives are to compare ctime too, which would also stop for a chmod or a new hard link, and to leave recent files alone.
@@ -19,6 +18,7 @@
 5. No file is ever deleted or overwritten, even if the command is killed partway.
 6. A file that can't be checked stays where it is, and stands in for nothing.
 7. No file is kept without a reason.
+8. A download with room for an unlisted frame, as long as its shortest good one, is never moved and never stands in for another.
 
 ## Other rules
 - A restart is *unclear* if, from one good row of an index to the next, the counter doesn't advance in step with the times, but is within three tolerances of doing so. A repeated or out-of-order row counts. It's also unclear if any two good rows of one index have the same counter, and times within three tolerances, as when the times are too coarse to tell laps apart. Every file with a frame within three tolerances of those rows stays.
@@ -27,7 +27,9 @@
 - A station whose clock is out by more than the tolerance gets a run of its own. Its frames aren't compared with the others'.
 - A counter that pauses between passes, or drifts by more than the tolerance during a silence, begins a new run. A restart that happens to fit the old count is shown as a gap or a wrap. Runs and gaps are only reported, and don't decide which files stay.
 - Damaged frames count for nothing, so a download with no good frame is redundant.
-- A damaged row only shows that an index reaches its download's end if no good row follows it. If it runs past that end, it also has to start inside the download, and be no longer than that index's longest good frame.
+- A damaged row only shows that an index reaches its download's end if no good row follows it. If it runs past that end, it also has to start inside the download, and be no longer than that index's longest good frame. Only then is it a partial last frame, and otherwise a row that runs past the end lists no bytes.
+- A damaged row of length 0 lists no bytes, but can show that an index reaches the end. The unlisted stretch before it still has to pass for a header (rule 8).
+- An unlisted stretch is only given as the reason for leaving a download alone if there's no other, even that the download can't be read.
 - A file with no index is listed and left alone, and doesn't change the exit code. Links inside the archive aren't followed. Nor are those inside the destination, and one that's in the place of an archive's folder can stop a prune.
 - Nothing is moved if a name that's needed in the destination is taken, even a folder's, or if any download or index has changed since it was read. A redundant file that changes while others are being moved stays, and the command stops there. One that changes after its last check is moved, and then named in an error if it changed before the moves ended.
 - A command waits while another is moving files in the same archive. Folders that become empty stay.

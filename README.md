@@ -52,12 +52,15 @@ Beside each download NAME, at any depth, `NAME.index.csv` lists its frames in th
 - `status` is `good` or `damaged`. A damaged row's other cells may hold any UTF-8 text, quoted as usual in CSV. But no cell may have both a line break and the word `good`, since that's how rows look between two stray quotes.
 - `offset` and `length` locate the bytes that the satellite sent, without any header of the station's.
 - The rows have to reach the end of the download, so that a cut-off index is noticed. List a trailer as a damaged row.
+- A byte is *listed* if a good row covers it, or a damaged row does that lies inside the download or gives a partial last frame. Rows may overlap, and may list bytes in any order.
+- An unlisted stretch passes for a station's header only if it's shorter than that index's shortest good frame, and never if there's no good frame. Any other stretch may be frames whose rows were lost, so the download is left alone. List a longer header as a damaged row.
 
 Two good frames are *copies* if they have the same satellite and counter, and times within the tolerance. One stands in for the other only if their bytes have the same SHA-256 too.
 
 ## What's proved, and what's only tested
 Proved of the reading:
 - A download's frames are all those that were parsed from its own index, and each lies inside the download.
+- A download is only used if the rows that were parsed leave no room for another frame as long as its shortest good one. With no good frame, they have to list every byte.
 - Each frame's SHA-256 is of all of its bytes and no others, if the download doesn't change while it's read.
 - Each frame is credited to its own file, and to the satellite that it was parsed as. A download that was found to be unusable adds no frames, and isn't one of those that the plan decides on.
 
@@ -81,7 +84,7 @@ Proved of the moves:
 - A name is only removed from the archive, and only after the disk has shown that very file in a different folder of the destination, and that folder has been synced. An interrupted move can leave a file with both names.
 
 Only tested:
-- Finding the downloads, gathering their readings, and parsing satellites.csv and the indexes. That includes noticing an index that was cut short, and deciding that a file can't be checked.
+- Finding the downloads, gathering their readings, and parsing satellites.csv and the indexes. That includes which damaged rows are believed, noticing an index that was cut short, and the other reasons that a file can't be checked.
 - The whole command, against made-up stations that know what was sent, and many quick restarts, against a simulated satellite whose frames all have the same bytes.
 - That the set is the smallest possible, which is compared with trying every set. If more than 10 files that it has to choose among overlap at once, it may settle for a larger one.
 - The runs, the gaps and the preview's words.

@@ -45,11 +45,13 @@ fn digest_of(file: io.File, entry: index.Entry) -> Digest {
 fn read_download(folder: io.Folder, known: [Satellite], download: Download) -> Reading {
   claim never uses files except [files.read]
 
-  // The frames are all those that were parsed from the download's own index, in that order.
+  // The frames are all those that were parsed from the download's own index, in that order, and
+  // the index leaves no room for another.
   claim if result is :frames(whose, good) {
-    whose == download and any index.parse(text, _, size) returned entries {
-      good.map(frame => frame.entry) == entries
+    whose == download and any index.parse(text, _, size) returned listing {
+      good.map(frame => frame.entry) == listing.entries
         and size == download.stat.size
+        and listing.is_complete(size)
         and any io.Folder.read_text(_, path, _) returned found {
           path == index_name(download.name) and found == text
         }
@@ -67,15 +69,21 @@ fn read_download(folder: io.Folder, known: [Satellite], download: Download) -> R
     return :unusable(Problem { name, reason: "its index can't be read: {e.reason}" })
   }
 
-  entries = index.parse(text, known, download.stat.size) catch e {
+  listing = index.parse(text, known, download.stat.size) catch e {
     return :unusable(Problem { name, reason: "its index is unsound: {e}" })
   }
 
   good = {
     file = folder.open(name)
-    entries.map(entry => GoodFrame { entry, digest: digest_of(file, entry) })
+    listing.entries.map(entry => GoodFrame { entry, digest: digest_of(file, entry) })
   } catch e {
     return :unusable(Problem { name, reason: "it can't be read: {e.reason}" })
+  }
+
+  // This comes last, since any other reason is given first.
+  if listing.first_omission(download.stat.size) is some(omitted) {
+    bytes = "{omitted.length().with_noun("byte", "bytes")} at offset {omitted.offset}"
+    return :unusable(Problem { name, reason: "its index is unsound: it leaves out {bytes}" })
   }
 
   :frames(download, good)

@@ -42,6 +42,7 @@ test "a frame's digest covers all of its bytes, and none of the station's" {
   put(
     "1.index.csv",
     header + """
+      ,,,damaged,0,4
       A,7,1970-01-01T00:00:00Z,good,4,{frame.size}
       ,,,damaged,{4 + frame.size},4
       """,
@@ -66,6 +67,13 @@ test "a download that can't be checked contributes no frames" {
     "denied: it can't be read: access is denied",
     "long: its index is unsound: it leaves out the download's last 3 bytes",
   ]
+}
+
+test "a download that can't be read says so, even if its index has lost rows too" {
+  put("1", "onetwo")
+  put("1.index.csv", header + "A,7,1970-01-01T00:00:00Z,good,3,3")
+  file_details.chmod("in/1", 0)
+  expect scanned().problems == [Problem { name: "1", reason: "it can't be read: access is denied" }]
 }
 
 test "an index that's a link isn't followed" {

@@ -20,7 +20,7 @@ test "only the good frames are returned" {
     ,,,damaged,,
     A,0,1970-01-01T00:00:03Z,good,10,6
     """
-  expect parse(header + rows, known, 16) == [
+  expect parse(header + rows, known, 16).entries == [
     Entry { satellite: 1, counter: 999, time: Moment.from_ms(1500), offset: 0, length: 4 },
     Entry { satellite: 0, counter: 0, time: Moment.from_ms(3000), offset: 10, length: 6 },
   ]
@@ -29,7 +29,7 @@ test "only the good frames are returned" {
 test "columns may come in any order, among others" {
   text =
     "snr,length,offset,status,time,counter,satellite\r\n9,8,0,good,1970-01-01T00:00:00Z,7,A\r\n"
-  expect parse(text, known, 8)
+  expect parse(text, known, 8).entries
     == [Entry { satellite: 0, counter: 7, time: Moment.epoch(), offset: 0, length: 8 }]
 }
 
@@ -91,12 +91,28 @@ test "the row that reaches the end doesn't have to be the last" {
   expect complaint("{frame},0,4\n,,,damaged,4,4\n,,,damaged,0,1\n,,,damaged,,") == "accepted"
 }
 
+// The first stretch that these rows leave out of a download of 12 bytes.
+fn omission(rows: Str) -> Stretch? { parse(header + rows, known, 12).first_omission(12) }
+
+test "an empty damaged row lists nothing, even at the download's end" {
+  frame = "A,1,2027-01-07T12:00:00Z,good"
+  expect omission("{frame},0,4\n,,,damaged,6,0\n{frame},8,4") == Stretch { offset: 4, end: 8 }
+  expect omission("{frame},0,6\n,,,damaged,12,0") == Stretch { offset: 6, end: 12 }
+  expect omission("{frame},0,7\n,,,damaged,12,0") is none
+}
+
+test "a row that runs past the end only lists a partial frame if no good row follows it" {
+  frame = "A,1,2027-01-07T12:00:00Z,good"
+  expect omission("{frame},0,7\n{frame},10,2\n,,,damaged,7,7") is none
+  expect omission("{frame},0,7\n,,,damaged,7,7\n{frame},10,2") == Stretch { offset: 7, end: 10 }
+}
+
 test "a damaged index never names bytes outside its download" (position: u8, new_byte: u8?) {
   var bytes =
     concat([header, "A,1,2027-01-07T12:00:00Z,good,0,4\nB,2,2027-01-07T12:00:01Z,good,4,4"])
   at = Int(position) % bytes.size
   if new_byte is some(byte) { bytes[at] = byte } else { bytes.truncate(at) }
-  entries = parse(bytes.utf8_lossy(), known, 8) catch _ { return }
+  Listing { entries, .. } = parse(bytes.utf8_lossy(), known, 8) catch _ { return }
   expect entries.size == 2 and entries.all(entry => entry.offset + entry.length <= 8)
 }
 
@@ -128,13 +144,13 @@ fn garbled_index(seed: u32, is_quoted: Bool) -> MadeUp {
 test "whatever its damaged rows hold, an index is refused or gives every good frame" (seed: u32) {
   for variant in 0..50 {
     made_up = garbled_index(seed +% u32(variant), is_quoted: false)
-    entries = parse(made_up.text, known, made_up.download_size) catch _ { continue }
+    Listing { entries, .. } = parse(made_up.text, known, made_up.download_size) catch _ { continue }
     expect entries.map(entry => Int(entry.offset)) == made_up.good
   }
 }
 
 test "it isn't refused if their cells are quoted" (seed: u32) {
   made_up = garbled_index(seed, is_quoted: true)
-  entries = parse(made_up.text, known, made_up.download_size)
+  entries = parse(made_up.text, known, made_up.download_size).entries
   expect entries.map(entry => Int(entry.offset)) == made_up.good
 }

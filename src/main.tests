@@ -287,8 +287,7 @@ test "of two downloads with the same good frames, the smaller stays" with scenar
   with_archive(() => {
     (small, large) = each(("a", "b"), ("b", "a"))
     write_download(small, 0, 0, "a?")
-    write_file("in/{large}", "header:a")
-    write_file("in/{large}.index.csv", index_header + "AURORA,0,1970-01-01T00:00:00Z,good,7,1")
+    write_indexed(large, "header:a", [",,,damaged,0,7", good_row(0, 7, 1)])
     before = all_files()
     expect run_command(prune_command).exit_code == 0
     expect all_files() == after_moving(before, [large])
