@@ -202,6 +202,101 @@ test "the preview names the first stretch that can't be a header" with scenarios
   })
 }
 
+// Writes a download of 4-byte frames, each given as its counter and the second that it was heard.
+fn write_heard(name: Str, heard: [(Int, Int)]) {
+  var contents = "", rows = List<Text>()
+  for (counter, second) in heard {
+    rows.push("AURORA,{counter},{time.format(Moment.from_seconds(second))},good,{contents.size},4")
+    contents.add("f{counter.zero_pad(3)}")
+  }
+
+  write_indexed(name, contents, rows)
+}
+
+// The preview of a sound archive, with each time cut down to its seconds.
+fn short_preview() -> Text {
+  result = run_command("in")
+  expect result.exit_code == 0 and result.stderr.is_empty()
+  result.stdout.replace("1970-01-01T00:00", "").replace(".000Z", "").trim_suffix("\n")
+}
+
+test "stray frames during a silence don't hide its gap" with scenarios {
+  with_archive(() => {
+    write_heard("a", [(0, 0), (1, 1), (100, 6), (200, 16), (20, 20), (21, 21)])
+    write_heard("b", [(10, 10), (11, 11)])
+    expect short_preview() == """
+      Keep: 2 files, 32 bytes
+        a: needed for 6 frames
+        b: needed for 2 frames
+      Redundant: 0 files, 0 bytes
+
+      AURORA: 8 distinct good frames
+        run 1: 6 frames, counter 0 to 21 with 0 wraps, from :00 to :21
+          gap: 8 frames, counter 2 to 9, between :01 and :10
+          gap: 8 frames, counter 12 to 19, between :11 and :20
+        run 2: 1 frame, counter 100 to 100 with 0 wraps, from :06 to :06
+        run 3: 1 frame, counter 200 to 200 with 0 wraps, from :16 to :16
+      """
+  })
+}
+
+test "nor does a station whose clock is 18 seconds out" with scenarios {
+  with_archive(() => {
+    write_heard("a", [(250, 0), (251, 1), (24, 30), (25, 31)])
+    write_heard("b", [(250, 18), (251, 19), (24, 48), (25, 49)])
+    expect short_preview() == """
+      Keep: 2 files, 32 bytes
+        a: needed for 4 frames
+        b: needed for 4 frames
+      Redundant: 0 files, 0 bytes
+
+      AURORA: 8 distinct good frames
+        run 1: 4 frames, counter 250 to 25 with 1 wrap, from :00 to :31
+          gap: 28 frames, counter 252 to 23, between :01 and :30
+        run 2: 4 frames, counter 250 to 25 with 1 wrap, from :18 to :49
+          gap: 28 frames, counter 252 to 23, between :19 and :48
+      """
+  })
+}
+
+test "runs aren't joined across a silence that no download spans" with scenarios {
+  with_archive(() => {
+    write_heard("a", [(0, 0), (1, 1)])
+    write_heard("b", [(100, 6)])
+    write_heard("c", [(10, 10), (11, 11)])
+    expect short_preview() == """
+      Keep: 3 files, 20 bytes
+        a: needed for 2 frames
+        b: needed for 1 frame
+        c: needed for 2 frames
+      Redundant: 0 files, 0 bytes
+
+      AURORA: 5 distinct good frames
+        run 1: 2 frames, counter 0 to 1 with 0 wraps, from :00 to :01
+        run 2: 1 frame, counter 100 to 100 with 0 wraps, from :06 to :06
+        run 3: 2 frames, counter 10 to 11 with 0 wraps, from :10 to :11
+      """
+  })
+}
+
+test "a run joins another if it's out by the tolerance, but not by more" with scenarios {
+  with_archive(() => {
+    write_heard("a", [(0, 0), (1, 1), (100, 6), (10, 12), (11, 13), (200, 18), (20, 25), (21, 26)])
+    expect short_preview() == """
+      Keep: 1 file, 32 bytes
+        a: needed for 8 frames
+      Redundant: 0 files, 0 bytes
+
+      AURORA: 8 distinct good frames
+        run 1: 4 frames, counter 0 to 11 with 0 wraps, from :00 to :13
+          gap: 8 frames, counter 2 to 9, between :01 and :12
+        run 2: 1 frame, counter 100 to 100 with 0 wraps, from :06 to :06
+        run 3: 1 frame, counter 200 to 200 with 0 wraps, from :18 to :18
+        run 4: 2 frames, counter 20 to 21 with 0 wraps, from :25 to :26
+      """
+  })
+}
+
 test "an archive needs a sound satellites.csv" with scenarios {
   scenarios.run(main, autostart: false, () => {
     expect run_command("in")
