@@ -1,3 +1,4 @@
+import random
 import ./helpers { aurora, heard, pass }
 import ./sky { Sky }
 
@@ -55,6 +56,40 @@ test "the gaps are just the frames that no station received" (seed: u32) {
   found = runs_of(sky.reception.sightings, sky.reception.satellite)
   expect found.size == min(numbers.size, 1) and found.sum(run => run.frames) == numbers.size
   expect found.flat_map(run => run.gaps.map(gap => (gap.frames, Int(gap.first)))) == missing
+}
+
+test "no stray frames hide a gap that one download has frames on both sides of" (seed: u32) {
+  var rng = random.new(seed)
+  for _ in 0..20 {
+    // The times are as rough as the tolerance allows, and each download has only a few frames.
+    var numbers: List<Int> = [rng.below(256)]
+    for at in 0..12 {
+      numbers.push(numbers[at] + 1 + rng.below([1, 1, 10, 600][rng.below(4)]))
+    }
+
+    run = numbers.map(
+      number => heard(rng.below(6), u8.wrap(number), number * 1000 + rng.below(2001))
+    )
+
+    strays = List.filled_by(rng.below(30), _ => {
+      second = numbers[rng.below(numbers.size)] + rng.below(12)
+      heard(rng.below(8), u8.wrap(second + 5 + rng.below(246)), second * 1000)
+    })
+
+    gaps = runs_of(run + strays).flat_map(found => found.gaps)
+    for at in 1..run.size {
+      missing = numbers[at] - numbers[at - 1] - 1
+      if missing > 0 and run[..at].any(a => run[at..].any(b => a.file == b.file)) {
+        expect gaps.has(Gap {
+          frames: missing,
+          first: (numbers[at - 1] + 1) % 256,
+          last: (numbers[at] - 1) % 256,
+          after: run[at - 1].time,
+          before: run[at].time,
+        })
+      }
+    }
+  }
 }
 
 test "every frame is in one run, whatever its counter and time" (
