@@ -49,3 +49,10 @@ pub fn step(satellite: Satellite, from: Sighting, to: Sighting) -> Step {
 pub fn Step.is_on_time(self, satellite: Satellite) -> Bool {
   @slip <= nanoseconds(satellite.tolerance)
 }
+
+// When the frame's counter was last 0, in nanoseconds modulo a lap. Two frames are in step if their
+// phases are within the tolerance, either way around the lap.
+pub fn phase(satellite: Satellite, sighting: Sighting) -> i128 {
+  since_zero = i128(sighting.counter) * satellite.frame_interval
+  (nanoseconds(sighting.time - Moment.epoch()) - since_zero).floor_mod(satellite.lap_time())
+}

@@ -1,0 +1,96 @@
+// Finds the run that a frame could continue. Garbled counters can make a run of every frame, so
+// trying each run would take quadratic time.
+import ./counter
+import ./frames { Sighting }
+import ./satellites { Satellite, nanoseconds }
+
+data Ending { run: Size, time: Moment }
+
+// A frame that may come to be a run's last, and its position in order of phase.
+data Candidate { slot: Size, time: Moment }
+
+pub type Endings {
+  satellite: Satellite,
+  candidates: List<Candidate>,
+  phases: List<i128>,
+  slot_of_run: List<Size> = [],
+  // A segment tree, whose second half has a leaf for each slot. Any other node n has the better of
+  // nodes 2n and 2n + 1.
+  tree: List<Ending?>,
+}
+
+// The one that was heard last, and on a tie the one that began first.
+fn better(a: Ending?, b: Ending?) -> Ending? {
+  first = a else return b
+  second = b else return a
+  if (first.time, -first.run) >= (second.time, -second.run) { a } else { b }
+}
+
+// It starts with no runs. They can only end at one of these frames.
+pub fn Endings.new(satellite: Satellite, possible: [Sighting]) -> Endings {
+  var by_phase = List.filled_by(possible.size, at => (counter.phase(satellite, possible[at]), at))
+  by_phase.sort()
+  var candidates = possible.map(sighting => Candidate { slot: 0, time: sighting.time })
+  for slot, (_, at) in by_phase { candidates[at].slot = slot }
+  Endings {
+    satellite,
+    candidates,
+    phases: by_phase.map(((phase, _)) => phase),
+    tree: List.filled(2 * possible.size, none),
+  }
+}
+
+fn Endings.put(edit self, slot: Size, ending: Ending?) {
+  var node = @phases.size + slot
+  @tree[node] = ending
+  while node > 1 {
+    node /= 2
+    @tree[node] = better(@tree[2 * node], @tree[2 * node + 1])
+  }
+}
+
+// Makes a candidate the last frame of a run, which may be the next new one.
+pub fn Endings.set(edit self, run: Size, candidate: Size) {
+  Candidate { slot, time } = @candidates[candidate]
+  if run == @slot_of_run.size {
+    @slot_of_run.push(slot)
+  } else {
+    previous = replace(edit @slot_of_run[run], slot)
+    @put(previous, none)
+  }
+
+  @put(slot, Ending { run, time })
+}
+
+fn Endings.best_under(self, node: Int, before: Moment) -> Ending? {
+  best = try @tree[node]
+  if best.time < before { return best }
+  if node >= @phases.size { return none }
+  better(@best_under(2 * node, before), @best_under(2 * node + 1, before))
+}
+
+fn Endings.best_near(self, phase: i128, before: Moment) -> Ending? {
+  tolerance = nanoseconds(@satellite.tolerance)
+  var from = @phases.size + @phases.partition_point(each => each < phase - tolerance)
+  var to = @phases.size + @phases.partition_point(each => each <= phase + tolerance)
+  var best: Ending? = none
+  while from < to {
+    if from % 2 == 1 { best = better(best, @best_under(from, before)) }
+    if to % 2 == 1 { best = better(best, @best_under(to - 1, before)) }
+    from = (from + 1) / 2
+    to /= 2
+  }
+
+  best
+}
+
+// The best of the runs whose last frame is earlier than this one, and in step with it.
+pub fn Endings.run_before(self, next: Sighting) -> Size? {
+  phase = counter.phase(@satellite, next)
+  var best: Ending? = none
+  for laps in -1..=1 {
+    best = better(best, @best_near(phase + laps * @satellite.lap_time(), next.time))
+  }
+
+  best?.run
+}

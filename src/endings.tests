@@ -1,0 +1,24 @@
+import random
+import ./helpers { aurora, heard }
+
+test "the run that's found is the one that trying every run finds" (seed: u32) {
+  var rng = random.new(seed)
+  satellite = Satellite { ..aurora, wraps_at: 16 }
+  possible =
+    List.filled_by(rng.below(40), _ => heard(0, u8(rng.below(16)), rng.below(30) * 500 - 5000))
+  var endings = Endings(satellite, possible), lasts = List<Sighting>()
+  for candidate, sighting in possible {
+    run = rng.below(lasts.size + 1)
+    endings.set(run, candidate)
+    if run == lasts.size { lasts.push(sighting) } else { lasts[run] = sighting }
+
+    for next in possible {
+      fitting = List.filled_by(lasts.size, at => at).filter(at => {
+        lasts[at].time < next.time
+          and counter.step(satellite, lasts[at], next).is_on_time(satellite)
+      })
+
+      expect endings.run_before(next) == fitting.min_by(at => (next.time - lasts[at].time, at))
+    }
+  }
+}
