@@ -1,13 +1,13 @@
 # Notes
 
 ## Open questions about the spec
+- **Which are a run's first and last frames, when rough times put them out of order?** For joining, they're the ones that the preview shows, which go by the counter. That alone would break rule 9, as when a download's only frame before a gap was heard after the run's last. So if no run qualifies that way, the rule is tried again with each run's earliest and latest frames. The alternative is to go by time alone, which would leave some runs apart whose ends fit in the preview.
 - **What does an index look like?** The spec doesn't say. Here it's a CSV file beside each download, which also says where each frame's bytes are. Copies are compared by those bytes, and not by a checksum in the index, so a download that was cut short or has rotted can't stand in for a sound one.
 - **How rough are the times, and where does a counter wrap?** Guessing could lose frames, so the operator states both for each satellite, with its frame interval.
 - **Is a small set few files or few bytes?** Here it's the fewest files, and then the fewest bytes.
 - **What about a restart that the times are too rough to show?** If an index shows it in one of the two ways below, every file with a frame near it stays. Otherwise two frames with the same counter, the same bytes and times within the tolerance count as one. That includes a quick restart with a stray good row in the middle of it, if no index has one counter from both sides. The alternative is to keep every file near any two jumps in quick succession.
 - **Can a damaged row show that an index is complete?** Its offset and length may be garbled. Here they're only believed if they're plausible (see below), so a download whose index ends in a garbled row is left alone. An index that's cut just after a wrong but plausible row can't be told from a whole one. The alternative is to leave alone every download that ends in damage.
 - **Can a file that can't be checked disagree?** Here it can't, since none of its frames are read. It stays, and so does one file with the other version of the frame, but further copies of that version may go. The alternative is to compare whichever of its frames can be read.
-- **Is there a gap if another run is heard during a silence?** Here the silent run ends, and what follows is a new run, with no gap shown. So one stray frame, or a station with a wrong clock, can hide a gap. The alternative is to let a run resume, which would show some restarts as gaps.
 - **May other programs write to the archive during a prune?** Here they shouldn't. A change is noticed by a file's size, modification time and inode, so an edit in place that puts the time back isn't. Nor is a station that goes on writing to a moved file after the command ends. The alternatives are to compare ctime too, which would also stop for a chmod or a new hard link, and to leave recent files alone.
 
 ## Rules that must always hold
@@ -19,6 +19,7 @@
 6. A file that can't be checked stays where it is, and stands in for nothing.
 7. No file is kept without a reason.
 8. A download with room for an unlisted frame, as long as its shortest good one, is never moved and never stands in for another.
+9. If one download has a run's frames on both sides of a gap, a stray frame that's out of step with that run never hides the gap.
 
 ## Other rules
 - A restart is *unclear* if, from one good row of an index to the next, the counter doesn't advance in step with the times, but is within three tolerances of doing so. A repeated or out-of-order row counts. It's also unclear if any two good rows of one index have the same counter, and times within three tolerances, as when the times are too coarse to tell laps apart. Every file with a frame within three tolerances of those rows stays.
@@ -26,6 +27,9 @@
 - Copies also disagree if a chain of close times links two that are further apart than the tolerance.
 - A station whose clock is out by more than the tolerance gets a run of its own. Its frames aren't compared with the others'.
 - A counter that pauses between passes, or drifts by more than the tolerance during a silence, begins a new run. A restart that happens to fit the old count is shown as a gap or a wrap. Runs and gaps are only reported, and don't decide which files stay.
+- If a run could join several, it joins the one that was heard last, and on a tie the one that began first. A joined run is one run in every way, including what may join it next. Runs are joined and numbered in the order that they began.
+- A download spans a silence by its frames' times as the preview shows them, which are the earliest that any station gave.
+- A stray frame that's in step with the frames on just one side of a gap becomes part of their run, so rule 9 doesn't cover it.
 - Damaged frames count for nothing, so a download with no good frame is redundant.
 - A damaged row only shows that an index reaches its download's end if no good row follows it. If it runs past that end, it also has to start inside the download, and be no longer than that index's longest good frame. Only then is it a partial last frame, and otherwise a row that runs past the end lists no bytes.
 - A damaged row of length 0 lists no bytes, but can show that an index reaches the end. The unlisted stretch before it still has to pass for a header (rule 8).

@@ -20,7 +20,9 @@ Several ground stations hear the same satellite, so an archive of their download
       run 2: 4 frames, counter 0 to 3 with 0 wraps, from 2027-01-07T12:10:00.000Z to 2027-01-07T12:10:03.000Z
       disagreement: different bytes for 1 frame, first for counter 2 at 2027-01-07T12:10:02.000Z, in kiruna/2.raw, troll/2.raw
 
-A *run* lasts from one restart to the next, and a *gap* is frames inside it that no station got intact. With `--move-to`, it prints the same preview, and then moves each redundant file and its index to the same path under that folder:
+A *run* lasts from one restart to the next, and a *gap* is frames inside it that no station got intact. If a stray frame or a station with a wrong clock is heard while a run is silent, what follows still joins that run, so long as it's in step to within the tolerance, and some download *spans* the silence: its good frames of that satellite reach both ends or beyond. Joining never changes which files stay.
+
+With `--move-to`, it prints the same preview, and then moves each redundant file and its index to the same path under that folder:
 
     $ cp -R example tmp/archive
     $ tmp/main tmp/archive --move-to tmp/extras
@@ -87,7 +89,7 @@ Only tested:
 - Finding the downloads, gathering their readings, and parsing satellites.csv and the indexes. That includes which damaged rows are believed, noticing an index that was cut short, and the other reasons that a file can't be checked.
 - The whole command, against made-up stations that know what was sent, and many quick restarts, against a simulated satellite whose frames all have the same bytes.
 - That the set is the smallest possible, which is compared with trying every set. If more than 10 files that it has to choose among overlap at once, it may settle for a larger one.
-- The runs, the gaps and the preview's words.
+- The runs, the gaps and the preview's words. Joining is compared with a slow model, and the gaps with what was really sent, among stray frames.
 - Which indexes an interrupted move left behind, and that those arrive in the destination.
 - Kills, power cuts, failing disks, two commands at once, and files that change meanwhile.
 

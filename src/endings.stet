@@ -10,7 +10,7 @@ data Ending { run: Size, time: Moment }
 data Candidate { slot: Size, time: Moment }
 
 pub type Endings {
-  satellite: Satellite,
+  pub readonly satellite: Satellite,
   candidates: List<Candidate>,
   phases: List<i128>,
   slot_of_run: List<Size> = [],

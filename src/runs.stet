@@ -1,7 +1,9 @@
 // Lines a satellite's frames up into runs, from one restart to the next, and finds their gaps.
 import ./counter
+import ./endings { Endings }
 import ./frames { Frame, Sighting }
 import ./satellites { Counter, Satellite, nanoseconds }
+import ./spans { Spans }
 
 // Frames that no station received intact, between two that some station did.
 pub data Gap { frames: i128, first: Counter, last: Counter, after: Moment, before: Moment }
@@ -10,6 +12,7 @@ pub data Run { first: Sighting, last: Sighting, wraps: i128, frames: Size, gaps:
 
 // A frame's unwrapped counter, and its position in the list of frames.
 data Numbered { number: i128, frame: Size }
+type Members = List<Numbered>
 
 // The latest frame of a run that may still go on.
 data Tip { run: Size, number: i128, sighting: Sighting }
@@ -19,7 +22,7 @@ data Tip { run: Size, number: i128, sighting: Sighting }
 const max_tips = 16
 
 // A run is over once it has fallen silent while another is heard. Otherwise a later restart could
-// happen to fit it.
+// happen to fit it. Only `join` can resume it.
 fn drop_ended(edit tips: List<Tip>, satellite: Satellite, now: Moment) {
   patience = satellite.frame_interval + nanoseconds(satellite.tolerance)
   tips.retain(tip => nanoseconds(now - tip.sighting.time) <= patience)
@@ -29,10 +32,10 @@ fn drop_ended(edit tips: List<Tip>, satellite: Satellite, now: Moment) {
 }
 
 // Each frame is measured from the run's latest one, so that a clock's slow drift doesn't add up.
-fn unwrap(satellite: Satellite, all: [Frame]) -> List<List<Numbered>> {
+fn unwrap(satellite: Satellite, all: [Frame]) -> List<Members> {
   var in_order = List.filled_by(all.size, frame => frame)
   in_order.sort_by_int(frame => all[frame].time().micros())
-  var runs = List<List<Numbered>>(), tips = List<Tip>()
+  var runs = List<Members>(), tips = List<Tip>()
   for frame in in_order {
     sighting = all[frame].sightings[0]
     fitting = tips.find_last_where(tip => {
@@ -55,7 +58,81 @@ fn unwrap(satellite: Satellite, all: [Frame]) -> List<List<Numbered>> {
   runs
 }
 
-fn summarize(satellite: Satellite, all: [Frame], take members: List<Numbered>) -> Run {
+// Which of a run's frames are its first and last. Rough times can make the two orders differ.
+type Order = by_count | by_time
+
+fn Order.rank(self, member: Numbered, all: [Frame]) -> (i128, Size) {
+  match self {
+    :by_count => (member.number, member.frame)
+    :by_time => (all[member.frame].time().micros(), member.frame)
+  }
+}
+
+fn Order.first(self, members: [Numbered], all: [Frame]) -> Numbered {
+  members.min_by(member => @rank(member, all)) else panic("a run has a frame")
+}
+
+fn Order.last(self, members: [Numbered], all: [Frame]) -> Numbered {
+  members.max_by(member => @rank(member, all)) else panic("a run has a frame")
+}
+
+// The run that a piece belongs to, and what to add to its numbers so that they follow on.
+data Link { run: Size, shift: i128 }
+
+// The last frame of each run so far, in one order.
+data Joiner { order: Order, lasts: List<Numbered> = [], endings: Endings }
+
+fn Joiner.new(order: Order, satellite: Satellite, all: [Frame], pieces: [Members]) -> Joiner {
+  possible = pieces.map(piece => all[order.last(piece, all).frame].sightings[0])
+  Joiner { order, endings: Endings(satellite, possible) }
+}
+
+fn Joiner.link(self, all: [Frame], spanned: Spans, piece: [Numbered]) -> Link? {
+  first = @order.first(piece, all)
+  to = all[first.frame].sightings[0]
+  run = try @endings.run_before(to)
+  last = @lasts[run]
+  from = all[last.frame].sightings[0]
+
+  // Any other run's silence includes this one, so no download could span that either.
+  if not spanned.reach_both(from.time, to.time) { return none }
+  step = counter.step(@endings.satellite, from, to)
+  Link { run, shift: last.number + step.frames - first.number }
+}
+
+// `at` is the piece's position among those that the Joiner was made for.
+fn Joiner.add(edit self, all: [Frame], run: Size, at: Size, piece: [Numbered]) {
+  last = @order.last(piece, all)
+  @lasts.grow_to(run + 1, last)
+  if @order.rank(last, all) >= @order.rank(@lasts[run], all) {
+    @lasts[run] = last
+    @endings.set(run, candidate: at)
+  }
+}
+
+// Puts together the pieces of each run that another interrupted. They're matched by the ends that
+// the preview shows. Failing that, they're matched by the frames that `unwrap` would have compared
+// if nothing had come between, or else a stray frame could still hide a gap.
+fn join(satellite: Satellite, all: [Frame], take pieces: List<Members>) -> List<Members> {
+  spanned = Spans(all)
+  var by_count = Joiner(:by_count, satellite, all, pieces)
+  var by_time = Joiner(:by_time, satellite, all, pieces)
+  var runs = List<Members>()
+  for at, edit piece in pieces {
+    link = by_count.link(all, spanned, piece)
+      else by_time.link(all, spanned, piece)
+      else Link { run: runs.size, shift: 0 }
+    for edit member in piece { member.number += link.shift }
+    by_count.add(all, link.run, at, piece)
+    by_time.add(all, link.run, at, piece)
+    members = replace(edit piece, [])
+    if link.run == runs.size { runs.push(members) } else { runs[link.run].append(members) }
+  }
+
+  runs
+}
+
+fn summarize(satellite: Satellite, all: [Frame], take members: Members) -> Run {
   wraps_at = satellite.wraps_at
   members.sort_by(member => member.number)
   var gaps = List<Gap>()
@@ -86,7 +163,8 @@ fn summarize(satellite: Satellite, all: [Frame], take members: List<Numbered>) -
 
 // The runs are in the order in which they began.
 pub fn find(satellite: Satellite, all: [Frame]) -> List<Run> {
+  joined = join(satellite, all, unwrap(satellite, all))
   var runs = List<Run>()
-  for members in take unwrap(satellite, all) { runs.push(summarize(satellite, all, members)) }
+  for members in take joined { runs.push(summarize(satellite, all, members)) }
   runs
 }

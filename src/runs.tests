@@ -31,9 +31,30 @@ test "a restart begins a new run, and isn't a gap" {
   expect outline(pass(0, 50, 59, 0) + pass(1, 0, 9, 9000)) == ["50-59 w0", "0-9 w0"]
 }
 
-test "a run that has ended isn't continued by a later one that happens to fit it" {
-  expect outline(pass(0, 50, 59, 0) + pass(0, 0, 9, 10_000) + pass(0, 0, 9, 206_000))
-    == ["50-59 w0", "0-9 w0", "0-9 w0"]
+test "a later run that happens to fit an ended one only continues it if a download spans both" {
+  earlier = pass(0, 50, 59, 0) + pass(0, 0, 9, 10_000)
+  expect outline(earlier + pass(1, 0, 9, 206_000)) == ["50-59 w0", "0-9 w0", "0-9 w0"]
+  expect outline(earlier + pass(0, 0, 9, 206_000)) == ["50-9 w1 [60-255 196]", "0-9 w0"]
+}
+
+test "a run joins the one that was heard last, and on a tie the one that began first" {
+  rest = [heard(0, 100, 10_000), heard(0, 22, 20_000)]
+  expect outline(pass(0, 0, 2, 0) + pass(1, 5, 7, 1000) + rest)
+    == ["0-2 w0", "5-22 w0 [8-21 14]", "100-100 w0"]
+  expect outline(pass(0, 0, 2, 0) + pass(1, 5, 6, 1000) + rest)
+    == ["0-22 w0 [3-21 19]", "5-6 w0", "100-100 w0"]
+}
+
+test "runs join by the ends that the preview shows, even if other frames were heard nearer" {
+  earlier = [heard(0, 1, 1000), heard(1, 0, 1500)]
+  expect outline(earlier + [heard(0, 10, 9000)]) == ["0-10 w0 [2-9 8]"]
+}
+
+test "rough times at a gap's edge don't let a stray frame hide it" {
+  // Frame 0 was heard after frame 1. The next is in its file alone, or in step with it alone.
+  run = [heard(0, 1, 1000), heard(1, 0, 1500), each(heard(1, 10, 10_000), heard(0, 10, 13_000))]
+  expect outline(run) == ["0-10 w0 [2-9 8]"]
+  expect outline(run + [heard(2, 100, 6000)]) == ["0-10 w0 [2-9 8]", "100-100 w0"]
 }
 
 test "a station whose clock is wrong gets a run of its own" {
@@ -90,6 +111,57 @@ test "no stray frames hide a gap that one download has frames on both sides of" 
       }
     }
   }
+}
+
+// A slow model of joining, which tries every earlier run and every download.
+fn model_link(satellite: Satellite, all: [Frame], runs: [Members], piece: Members) -> Link? {
+  for is_by_count in [true, false] {
+    ordered = (runs + [piece]).map(members => {
+      members.sorted_by(
+        each => (if is_by_count { each.number } else { 0 }, all[each.frame].time(), each.frame)
+      )
+    })
+
+    first = ordered[runs.size][0]
+    to = all[first.frame].sightings[0]
+    var links = List<(Duration, Size, i128)>()
+    for run, members in ordered[..runs.size] {
+      last = members[members.size - 1]
+      from = all[last.frame].sightings[0]
+      step = counter.step(satellite, from, to)
+      if to.time <= from.time or not step.is_on_time(satellite) { continue }
+      before = all.filter(frame => frame.time() <= from.time).flat_map(frame => frame.holders())
+      after = all.filter(frame => frame.time() >= to.time).flat_map(frame => frame.holders())
+      if before.any(file => after.has(file)) {
+        links.push((to.time - from.time, run, last.number + step.frames - first.number))
+      }
+    }
+
+    if links.min() is some((_, run, shift)) { return Link { run, shift } }
+  }
+
+  none
+}
+
+test "runs are joined as the slow model joins them" (seed: u32) {
+  var rng = random.new(seed)
+  satellite = Satellite { ..aurora, wraps_at: 16 }
+  sightings = List.filled_by(rng.below(60), _ => {
+    burst = rng.below(12)
+    heard((burst + rng.below(2)) / 4, u8(rng.below(16)), burst * 7000 + rng.below(6) * 500)
+  })
+
+  all = frames.group(sightings, satellite.tolerance)
+  var runs = List<List<Numbered>>()
+  for piece in unwrap(satellite, all) {
+    match model_link(satellite, all, runs, piece) {
+      none => runs.push(piece)
+      some(link) =>
+        runs[link.run] += piece.map(each => Numbered { ..each, number: each.number + link.shift })
+    }
+  }
+
+  expect find(satellite, all) == runs.map(members => summarize(satellite, all, members))
 }
 
 test "every frame is in one run, whatever its counter and time" (
