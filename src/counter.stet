@@ -50,9 +50,39 @@ pub fn Step.is_on_time(self, satellite: Satellite) -> Bool {
   @slip <= nanoseconds(satellite.tolerance)
 }
 
-// When the frame's counter was last 0, in nanoseconds modulo a lap. Two frames are in step if their
-// phases are within the tolerance, either way around the lap.
+// When the frame's counter was last 0, in nanoseconds modulo a lap.
 pub fn phase(satellite: Satellite, sighting: Sighting) -> i128 {
   since_zero = i128(sighting.counter) * satellite.frame_interval
   (nanoseconds(sighting.time - Moment.epoch()) - since_zero).floor_mod(satellite.lap_time())
+}
+
+// Two frames are in step just when their phases are within the tolerance, either way around the
+// lap.
+pub proof fn phases_show_step(satellite: Satellite, from: Sighting, to: Sighting) {
+  spec apart = (phase(satellite, to) - phase(satellite, from)).abs()
+  claim step(satellite, from, to).slip == min(apart, satellite.lap_time() - apart)
+
+  spec a = from.time.micros() * 1000 - from.counter * satellite.frame_interval
+  spec b = to.time.micros() * 1000 - to.counter * satellite.frame_interval
+  spec lap = satellite.lap_time()
+  prove phase(satellite, from) == a.floor_mod(lap) and phase(satellite, to) == b.floor_mod(lap)
+  prove step(satellite, from, to).slip == from_nearest_lap(b - a, lap)
+  distance_around_lap(a, b, lap)
+}
+
+spec fn from_nearest_lap(time: Int, lap: Int) -> Int {
+  require lap > 0
+
+  (time - (time + lap / 2).floor_div(lap) * lap).abs()
+}
+
+proof fn distance_around_lap(a: Int, b: Int, lap: Int) {
+  require lap > 0
+
+  spec apart = (b.floor_mod(lap) - a.floor_mod(lap)).abs()
+  claim from_nearest_lap(b - a, lap) == min(apart, lap - apart)
+
+  spec extra = (b - a + lap / 2).floor_div(lap) - b.floor_div(lap) + a.floor_div(lap)
+  prove 0 <= b.floor_mod(lap) - a.floor_mod(lap) + lap / 2 - extra * lap < lap
+  prove -1 <= extra <= 1
 }
