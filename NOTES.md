@@ -2,13 +2,6 @@
 
 ## Open questions about the spec
 - **Which are a run's first and last frames, when rough times put them out of order?** For joining, they're the ones that the preview shows, which go by the counter. That alone would break rule 9, as when a download's only frame before a gap was heard after the run's last. So if no run qualifies that way, the rule is tried again with each run's earliest and latest frames. The alternative is to go by time alone, which would leave some runs apart whose ends fit in the preview.
-- **What does an index look like?** The spec doesn't say. Here it's a CSV file beside each download, which also says where each frame's bytes are. Copies are compared by those bytes, and not by a checksum in the index, so a download that was cut short or has rotted can't stand in for a sound one.
-- **How rough are the times, and where does a counter wrap?** Guessing could lose frames, so the operator states both for each satellite, with its frame interval.
-- **Is a small set few files or few bytes?** Here it's the fewest files, and then the fewest bytes.
-- **What about a restart that the times are too rough to show?** If an index shows it in one of the two ways below, every file with a frame near it stays. Otherwise two frames with the same counter, the same bytes and times within the tolerance count as one. That includes a quick restart with a stray good row in the middle of it, if no index has one counter from both sides. The alternative is to keep every file near any two jumps in quick succession.
-- **Can a damaged row show that an index is complete?** Its offset and length may be garbled. Here they're only believed if they're plausible (see below), so a download whose index ends in a garbled row is left alone. An index that's cut just after a wrong but plausible row can't be told from a whole one. The alternative is to leave alone every download that ends in damage.
-- **Can a file that can't be checked disagree?** Here it can't, since none of its frames are read. It stays, and so does one file with the other version of the frame, but further copies of that version may go. The alternative is to compare whichever of its frames can be read.
-- **May other programs write to the archive during a prune?** Here they shouldn't. A change is noticed by a file's size, modification time and inode, so an edit in place that puts the time back isn't. Nor is a station that goes on writing to a moved file after the command ends. The alternatives are to compare ctime too, which would also stop for a chmod or a new hard link, and to leave recent files alone.
 
 ## Rules that must always hold
 1. Every good frame that I had before pruning is still in my archive afterward.
@@ -37,3 +30,12 @@
 - A file with no index is listed and left alone, and doesn't change the exit code. Links inside the archive aren't followed. Nor are those inside the destination, and one that's in the place of an archive's folder can stop a prune.
 - Nothing is moved if a name that's needed in the destination is taken, even a folder's, or if any download or index has changed since it was read. A redundant file that changes while others are being moved stays, and the command stops there. One that changes after its last check is moved, and then named in an error if it changed before the moves ended.
 - A command waits while another is moving files in the same archive. Folders that become empty stay.
+
+### Decided by the owner
+- An index is a CSV file beside its download. Copies are compared by the bytes that it locates, and not by a checksum in it.
+- The operator states each satellite's wrap, frame interval and tolerance. None is guessed.
+- A small set is the fewest files, and then the fewest bytes.
+- Only an unclear restart keeps the files near it. Across any other, frames with the same counter and bytes, and times within the tolerance, count as one. That includes a quick restart with a stray good row in the middle of it, if no index has one counter from both sides.
+- A plausible damaged row can show that an index reaches its download's end, and a garbled one can't.
+- A file that can't be checked takes no part in disagreements. It stays, and so does one file with the other version of a frame, but further copies of that version may go.
+- Nothing else should write to the archive during a prune. A change is noticed by a file's size, modification time and inode, so an edit in place that puts the time back isn't. Nor is a station that goes on writing to a moved file after the command ends.

@@ -59,6 +59,14 @@ Beside each download NAME, at any depth, `NAME.index.csv` lists its frames in th
 
 Two good frames are *copies* if they have the same satellite and counter, and times within the tolerance. One stands in for the other only if their bytes have the same SHA-256 too.
 
+## Limits
+- Lost rows go unnoticed if their bytes pass for a header, or if a wrong but plausible damaged row covers them.
+- A garbled offset or length in a damaged row can get its download left alone.
+- Across a restart that no index shows, frames with the same counter and bytes, and times within the tolerance, count as one.
+- A file that can't be checked takes no part in disagreements.
+- Another run can still hide a gap that no download spans, and a restart that happens to fit the old count shows as a gap.
+- Nothing else should write to the archive during a prune, and no folder should be mounted twice inside it.
+
 ## What's proved, and what's only tested
 Proved of the reading:
 - A download's frames are all those that were parsed from its own index, and each lies inside the download.
@@ -93,4 +101,4 @@ Only tested:
 - Which indexes an interrupted move left behind, and that those arrive in the destination.
 - Kills, power cuts, failing disks, two commands at once, and files that change meanwhile.
 
-It reads every good frame whole, and needs about 160 bytes of memory for each copy. 12 million small frames took 8 seconds and 1.8 GB on four cores.
+It reads every good frame whole, and needs about 160 bytes of memory for each copy. 12 million small frames took 10 seconds and 1.8 GB on four cores.
