@@ -65,8 +65,6 @@ pub proof fn phases_show_step(satellite: Satellite, from: Sighting, to: Sighting
   spec a = from.time.micros() * 1000 - from.counter * satellite.frame_interval
   spec b = to.time.micros() * 1000 - to.counter * satellite.frame_interval
   spec lap = satellite.lap_time()
-  prove phase(satellite, from) == a.floor_mod(lap) and phase(satellite, to) == b.floor_mod(lap)
-  prove step(satellite, from, to).slip == from_nearest_lap(b - a, lap)
   distance_around_lap(a, b, lap)
 }
 
@@ -84,5 +82,4 @@ proof fn distance_around_lap(a: Int, b: Int, lap: Int) {
 
   spec extra = (b - a + lap / 2).floor_div(lap) - b.floor_div(lap) + a.floor_div(lap)
   prove 0 <= b.floor_mod(lap) - a.floor_mod(lap) + lap / 2 - extra * lap < lap
-  prove -1 <= extra <= 1
 }
