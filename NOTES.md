@@ -23,7 +23,7 @@
 - If a run could join several, it joins the one that was heard last, and on a tie the one that began first. A joined run is one run in every way, including what may join it next. Runs are joined and numbered in the order that they began.
 - A download spans a silence by its frames' times as the preview shows them, which are the earliest that any station gave.
 - A stray frame that's in step with the frames on just one side of a gap becomes part of their run, so rule 9 doesn't cover it.
-- Damaged frames count for nothing, so a download with no good frame is redundant.
+- Damaged frames count for nothing, so a download with no good frame is redundant, if its index lists every byte.
 - A damaged row only shows that an index reaches its download's end if no good row follows it. If it runs past that end, it also has to start inside the download, and be no longer than that index's longest good frame. Only then is it a partial last frame, and otherwise a row that runs past the end lists no bytes.
 - A damaged row of length 0 lists no bytes, but can show that an index reaches the end. The unlisted stretch before it still has to pass for a header (rule 8).
 - An unlisted stretch is only given as the reason for leaving a download alone if there's no other, even that the download can't be read.
