@@ -1,7 +1,7 @@
 # Notes
 
 ## Open questions about the spec
-- **Which are a run's first and last frames, when rough times put them out of order?** For joining, they're the ones that the preview shows, which go by the counter. That alone would break rule 9, as when a download's only frame before a gap was heard after the run's last. So if no run qualifies that way, the rule is tried again with each run's earliest and latest frames. The alternative is to go by time alone, which would leave some runs apart whose ends fit in the preview.
+- **Does rule 9 hold for a varying satellite, where no frame fits the stray?** It's taken to. A run is open if a download spans the time from its last frame, and that alone would break the rule when the download's only frame before a gap was heard after the run's last. So a frame that fits no open run may still go to one that a download spans from its *latest* frame, but only if that shows a gap at one of the run's ends. The alternative is to begin a new run there, and hide the gap.
 
 ## Rules that must always hold
 1. Every good frame that I had before pruning is still in my archive afterward.
@@ -12,15 +12,17 @@
 6. A file that can't be checked stays where it is, and stands in for nothing.
 7. No file is kept without a reason.
 8. A download with room for an unlisted frame, as long as its shortest good one, is never moved and never stands in for another.
-9. If one download has a run's frames on both sides of a gap, a stray frame that's out of step with that run never hides the gap.
+9. If one download has a run's frames on both sides of a gap, a stray frame that's out of step with that run never hides the gap. For a varying satellite, that's a stray that no frames happen to fit.
+10. If a varying satellite keeps to its interval and tolerance, with no restart or stray frame, it shows as one run. Every frame missed inside it falls in a gap or a possible gap. A gap's count is never too high, and is exact unless it says "at least".
+11. Such a satellite's slowing or pausing never makes an unclear restart.
 
 ## Other rules
-- A restart is *unclear* if, from one good row of an index to the next, the counter doesn't advance in step with the times, but is within three tolerances of doing so. A repeated or out-of-order row counts. It's also unclear if any two good rows of one index have the same counter, and times within three tolerances, as when the times are too coarse to tell laps apart. Every file with a frame within three tolerances of those rows stays.
+- A steady satellite's restart is *unclear* if, from one good row of an index to the next, the counter doesn't advance in step with the times, but is within three tolerances of doing so. A repeated or out-of-order row counts. At either pace, it's also unclear if any two good rows of one index have the same counter, and times within three tolerances, as when the times are too coarse to tell laps apart. Every file with a frame within three tolerances of those rows stays.
 - In a disagreement, every file with a copy of that frame stays, even if most agree.
 - Copies also disagree if a chain of close times links two that are further apart than the tolerance.
 - A station whose clock is out by more than the tolerance gets a run of its own. Its frames aren't compared with the others'.
-- A counter that pauses between passes, or drifts by more than the tolerance during a silence, begins a new run. A restart that happens to fit the old count is shown as a gap or a wrap. Runs and gaps are only reported, and don't decide which files stay.
-- If a run could join several, it joins the one that was heard last, and on a tie the one that began first. A joined run is one run in every way, including what may join it next. Runs are joined and numbered in the order that they began.
+- A steady satellite's counter that pauses between passes, or drifts by more than the tolerance during a silence, begins a new run. A restart that happens to fit the old count is shown as a gap or a wrap. Runs and gaps are only reported, and don't decide which files stay.
+- If a steady satellite's run could join several, it joins the one that was heard last, and on a tie the one that began first. A joined run is one run in every way, including what may join it next. Runs are joined and numbered in the order that they began.
 - A download spans a silence by its frames' times as the preview shows them, which are the earliest that any station gave.
 - A stray frame that's in step with the frames on just one side of a gap becomes part of their run, so rule 9 doesn't cover it.
 - Damaged frames count for nothing, so a download with no good frame is redundant, if its index lists every byte.
@@ -31,9 +33,20 @@
 - Nothing is moved if a name that's needed in the destination is taken, even a folder's, or if any download or index has changed since it was read. A redundant file that changes while others are being moved stays, and the command stops there. One that changes after its last check is moved, and then named in an error if it changed before the moves ended.
 - A command waits while another is moving files in the same archive. Folders that become empty stay.
 
+### Varying satellites
+README.md says what *advance* and *follows* mean.
+- `pace` has to be spelled exactly, in lower case and without spaces. If the column is there, every row needs a cell for it, even an empty one.
+- Two consecutive good rows of an index show an unclear restart if the second doesn't follow the first, and their counters are close: the distance the shorter way round, in intervals, is at most how far apart their times are, plus three tolerances.
+- Frames are put in runs by their times in the preview, and lowest counter first on a tie.
+- A frame's place in a run is found by going back from its end, past the frames that follow this one, and stopping at the first that doesn't. It *fits* if it follows that one, or there is none.
+- The run that took the previous frame is *open*, and so is any other if a download spans the time from its last frame to this one. A run's first and last frames go by their places, and not by their times.
+- A frame goes to an open run that it fits, or else begins a new one. Among several, it prefers those from whose last frame its advance is 1, and then the one that took a frame most recently. Runs are numbered in the order that they began.
+- A run's wraps are counted by the advances between its neighbors.
+
 ### Decided by the owner
+- A steady satellite's runs are joined by the ends that the preview shows, which go by the counter. If no run qualifies that way, each run's earliest and latest frames are tried.
 - An index is a CSV file beside its download. Copies are compared by the bytes that it locates, and not by a checksum in it.
-- The operator states each satellite's wrap, frame interval and tolerance. None is guessed.
+- The operator states each satellite's wrap, frame interval, tolerance and pace. None is guessed.
 - A small set is the fewest files, and then the fewest bytes.
 - Only an unclear restart keeps the files near it. Across any other, frames with the same counter and bytes, and times within the tolerance, count as one. That includes a quick restart with a stray good row in the middle of it, if no index has one counter from both sides.
 - A plausible damaged row can show that an index reaches its download's end, and a garbled one can't.
