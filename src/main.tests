@@ -10,6 +10,7 @@ import server/scenarios {
 import ./stations { Recording }
 
 const header = "satellite,wraps_at,frame_interval,time_tolerance\n"
+const paced_header = "satellite,wraps_at,frame_interval,time_tolerance,pace\n"
 const index_header = "satellite,counter,time,status,offset,length\n"
 
 // Writes a download with a frame for each letter, one a second. A `?` arrived damaged.
@@ -307,6 +308,11 @@ test "an archive needs a sound satellites.csv" with scenarios {
       exit_code: 2,
       stderr: "downprune: satellites.csv: line 2: frame_interval has to be more than 0\n",
     }
+
+    write_file("in/satellites.csv", paced_header + "AURORA,256,1s,1s,bursty\n")
+    complaint = "pace: must be one of the allowed values (steady, varying), on line 2"
+    expect run_command("in")
+      == CommandResult { exit_code: 2, stderr: "downprune: satellites.csv: {complaint}\n" }
   })
 }
 

@@ -8,13 +8,18 @@ pub type Counter = Int where 0 <= it < 1 << 56
 pub type Nanoseconds = Int where it > 0
 pub type Tolerance = Duration where it >= 1ms
 
+// Whether frames come at every interval, or may be any longer apart.
+pub type Pace = steady | varying
+
 pub data Satellite {
   name: Text,
   // The counter runs from 0 to one less than this, and then starts at 0 again.
   wraps_at: CounterSize,
+  // The time from one frame to the next, or the shortest such time if the pace varies.
   frame_interval: Nanoseconds,
   // The most by which two stations' times for one frame can differ.
   tolerance: Tolerance,
+  pace: Pace = :steady,
 }
 
 data Row {
@@ -22,6 +27,7 @@ data Row {
   wraps_at: CounterSize,
   frame_interval: time.NanoDuration,
   time_tolerance: time.NanoDuration,
+  pace: Pace?,
 }
 
 Row is csv.Csv
@@ -51,7 +57,13 @@ fn Row.satellite_at(self, line: Int) -> Satellite {
     else fail BadRow { line, mistake: :bad_interval }
   tolerance = Tolerance.of(@time_tolerance.duration())
     else fail BadRow { line, mistake: :tight_tolerance }
-  satellite = Satellite { name: @satellite, wraps_at: @wraps_at, frame_interval, tolerance }
+  satellite = Satellite {
+    name: @satellite,
+    wraps_at: @wraps_at,
+    frame_interval,
+    tolerance,
+    pace: @pace else :steady,
+  }
 
   // With rougher times, one lap of the counter couldn't be told from the next.
   if satellite.lap_time() <= 4 * nanoseconds(tolerance) {
@@ -64,7 +76,8 @@ fn Row.satellite_at(self, line: Int) -> Satellite {
 pub fn parse(text: Str) -> List<Satellite> {
   var satellites = List<Satellite>(), reader = csv.named_reader(text, ',')
   while reader.next() {
-    satellite = reader.decode<Row>().satellite_at(reader.line)
+    row = reader.decode<Row>(csv.RecordOptions { allow_missing: ["pace"] })
+    satellite = row.satellite_at(reader.line)
     if satellites.any(earlier => earlier.name == satellite.name) {
       fail BadRow { line: reader.line, mistake: :repeated_name }
     }

@@ -26,3 +26,20 @@ test "times have to be fine enough to tell one lap from the next" {
   expect complaint("A,256,1s,64s")
     == "line 2: the counter has to take more than 4 times time_tolerance to wrap"
 }
+
+fn pace_of(cell: Str) -> Text {
+  text = "{header.trim()},pace\nA,256,1s,2s,varying\nB,256,1s,2s,{cell}\n"
+  satellites = parse(text) catch e { return "{e}" }
+  satellites[1].pace.name
+}
+
+test "a satellite is steady unless its pace says otherwise" {
+  expect parse(header + "A,256,1s,2s")[0].pace == :steady
+  expect pace_of(each("", `""`, "steady")) == "steady"
+  expect pace_of("varying") == "varying"
+}
+
+test "any other pace is reported with its line" {
+  expect pace_of(each("bursty", "Varying", " varying", " ", "1"))
+    == "pace: must be one of the allowed values (steady, varying), on line 3"
+}
