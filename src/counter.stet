@@ -83,3 +83,44 @@ proof fn distance_around_lap(a: Int, b: Int, lap: Int) {
   spec extra = (b - a + lap / 2).floor_div(lap) - b.floor_div(lap) + a.floor_div(lap)
   prove 0 <= b.floor_mod(lap) - a.floor_mod(lap) + lap / 2 - extra * lap < lap
 }
+
+// The rest is for a satellite whose pace varies, where the times only limit how far it can count.
+
+// How far the counter goes forward. An equal counter is a whole lap.
+pub fn advance(satellite: Satellite, from: Sighting, to: Sighting) -> Int {
+  claim 1 <= result <= satellite.wraps_at
+  claim (from.counter + result - to.counter) % satellite.wraps_at == 0
+
+  (to.counter - from.counter - 1).floor_mod(satellite.wraps_at) + 1
+}
+
+pub spec fn has_time_for(satellite: Satellite, from: Sighting, to: Sighting, frames: Int) -> Bool {
+  frames * satellite.frame_interval
+    <= (to.time.micros() - from.time.micros() + satellite.tolerance.micros()) * 1000
+}
+
+// The nanoseconds that may have gone by, beyond the least that the advance takes.
+pub fn spare_time(satellite: Satellite, from: Sighting, to: Sighting) -> i128 {
+  needed = i128(advance(satellite, from, to)) * satellite.frame_interval
+  nanoseconds(to.time - from.time) + nanoseconds(satellite.tolerance) - needed
+}
+
+// Whether `to` follows `from`, which means that there was time to count that far.
+pub fn follows(satellite: Satellite, from: Sighting, to: Sighting) -> Bool {
+  claim result == has_time_for(satellite, from, to, advance(satellite, from, to))
+
+  spare_time(satellite, from, to) >= 0
+}
+
+// A satellite that kept to its interval and tolerance could have sent `to` after `from`, with the
+// counter wrapping this many times between them.
+pub spec fn counts_on(satellite: Satellite, from: Sighting, to: Sighting, laps: Laps) -> Bool {
+  sent = frames_after(satellite, from, to, laps)
+  sent > 0 and has_time_for(satellite, from, to, sent)
+}
+
+// However long the satellite slows or pauses, a later frame follows an earlier one.
+pub proof fn later_frames_follow(satellite: Satellite, from: Sighting, to: Sighting, laps: Laps) {
+  require counts_on(satellite, from, to, laps)
+  claim follows(satellite, from, to)
+}

@@ -10,6 +10,9 @@ pub const aurora = Satellite {
   tolerance: 2s,
 }
 
+// It sends at most a frame each second.
+pub const bursty = Satellite { ..aurora, pace: :varying }
+
 pub fn heard(file: Size, counter: u8, ms: Int, contents: u8 = 0) -> Sighting {
   Sighting { file, counter, time: Moment.from_ms(ms), digest: [contents; 32] }
 }

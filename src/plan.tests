@@ -1,4 +1,5 @@
 import ./helpers { aurora, heard, pass }
+import ./satellites { Pace }
 import ./sky { Sky }
 
 fn kept_of(file_count: Size, sightings: [Sighting]) -> List<Bool> {
@@ -71,7 +72,7 @@ test "a long chain of passes gets the fewest files, however often the counter wr
 fn kept_under(sky: Sky) -> List<Bool> { make([sky.reception], List.filled(sky.files.size, 1)).kept }
 
 test "no frame that was really sent is lost, however the satellite restarts" (seed: u32) {
-  sky = Sky(seed, stations: 12, restarts: true)
+  sky = Sky(seed, stations: 12, restarts: true, pace: each(Pace.all))
   expect sky.frames_in(kept_under(sky)) == sky.all_frames()
 }
 
@@ -81,7 +82,7 @@ test "nor is one lost when an index shows that the times can't tell laps apart" 
 }
 
 test "no smaller set of files has every frame that was really received" (seed: u32) {
-  sky = Sky(seed, stations: 7, restarts: false)
+  sky = Sky(seed, stations: 7, restarts: false, pace: each(Pace.all))
   kept = kept_under(sky)
   everything = sky.all_frames()
   expect sky.frames_in(kept) == everything

@@ -15,18 +15,33 @@ const reach = 3
 // A period whose frames may be from either side of a restart, and the files that have any of them.
 pub data Unclear { from: Moment, to: Moment, files: List<Size> = [] }
 
-// The counter advances in step with the times.
+// The counter advances in step with the times, or no faster than that if the pace varies.
 spec fn look_ordinary(satellite: Satellite, first: Sighting, second: Sighting) -> Bool {
   step = counter.step(satellite, first, second)
-  step.frames > 0 and step.slip <= satellite.tolerance.micros() * 1000
+  match satellite.pace {
+    :steady => step.frames > 0 and step.slip <= satellite.tolerance.micros() * 1000
+    :varying => counter.follows(satellite, first, second)
+  }
 }
 
-// The rule in NOTES.md, for two good rows that follow each other. It has its own 3 and not `reach`,
-// so that a slip in that can't change the claims too.
+// It has its own 3 and not `reach`, so that a slip in that can't change the claims too.
+spec fn is_small_jump(satellite: Satellite, first: Sighting, second: Sighting) -> Bool {
+  margin = 3 * satellite.tolerance.micros() * 1000
+  match satellite.pace {
+    :steady => counter.step(satellite, first, second).slip <= margin
+    :varying => {
+      back = (first.counter - second.counter).floor_mod(satellite.wraps_at)
+      apart = (second.time.micros() - first.time.micros()).abs() * 1000
+      min(back, satellite.wraps_at - back) * satellite.frame_interval <= apart + margin
+    }
+  }
+}
+
+// The rule in NOTES.md, for two good rows that follow each other.
 spec fn show_unclear_restart(satellite: Satellite, first: Sighting, second: Sighting) -> Bool {
   first.file == second.file
     and not look_ordinary(satellite, first, second)
-    and counter.step(satellite, first, second).slip <= 3 * satellite.tolerance.micros() * 1000
+    and is_small_jump(satellite, first, second)
 }
 
 spec fn casts_doubt(satellite: Satellite, first: Sighting, second: Sighting, time: Moment) -> Bool {
@@ -96,9 +111,24 @@ pub spec fn describe(periods: [Unclear], reception: Reception) -> Bool {
 
 // Whether two frames that one station received in a row show such a restart.
 fn is_unclear(satellite: Satellite, first: Sighting, second: Sighting) -> Bool {
-  step = counter.step(satellite, first, second)
-  is_ordinary = step.frames > 0 and step.is_on_time(satellite)
-  not is_ordinary and step.slip <= reach * nanoseconds(satellite.tolerance)
+  claim result
+    == (not look_ordinary(satellite, first, second) and is_small_jump(satellite, first, second))
+
+  margin = reach * nanoseconds(satellite.tolerance)
+  match satellite.pace {
+    :steady => {
+      step = counter.step(satellite, first, second)
+      is_ordinary = step.frames > 0 and step.is_on_time(satellite)
+      not is_ordinary and step.slip <= margin
+    }
+    :varying => {
+      forward = counter.advance(satellite, first, second)
+      distance = i128(min(forward, satellite.wraps_at - forward))
+      apart = nanoseconds(second.time - first.time).abs()
+      not counter.follows(satellite, first, second)
+        and distance * satellite.frame_interval <= apart + margin
+    }
+  }
 }
 
 // A period for each two rows that follow each other, and show an unclear restart.
@@ -246,6 +276,40 @@ pub fn find_unclear(reception: Reception) -> List<Unclear> {
   periods
 }
 
+// Slowing or pausing never makes an unclear restart, if each index lists its frames in the order
+// that they were sent.
+pub proof fn pauses_are_clear(reception: Reception, time: Moment) {
+  spec satellite = reception.satellite
+  spec rows = reception.sightings
+
+  require satellite.pace is :varying
+  require every j in 0..rows.size {
+    every i in 0..j {
+      if rows[i].file == rows[j].file {
+        any laps: counter.Laps { counter.counts_on(satellite, rows[i], rows[j], laps) }
+      }
+    }
+  }
+
+  // satellites.csv is refused otherwise.
+  require satellite.lap_time() > 4 * nanoseconds(satellite.tolerance)
+
+  claim not is_near_unclear_restart(time, reception)
+}
+
+spec fn are_in_one_run(
+  satellite: Satellite,
+  from: Sighting,
+  to: Sighting,
+  laps: counter.Laps,
+) -> Bool {
+  sent = counter.frames_after(satellite, from, to, laps)
+  match satellite.pace {
+    :steady => counter.are_in_step(satellite, from, to, laps)
+    :varying => sent >= 0 and counter.has_time_for(satellite, from, to, sent)
+  }
+}
+
 // The harm that all this has to prevent. Say that the satellite restarted between two rows of an
 // index. If a frame from before and one from after could pass for copies, then either the rows look
 // like any others, or both frames are near an unclear restart. So three tolerances are enough.
@@ -267,8 +331,8 @@ pub proof fn lookalikes_are_in_doubt(
   require first.file == second.file
 
   // Each frame is from the same run as one row, and so was sent on that side of the other row.
-  require counter.are_in_step(satellite, earlier, first, earlier_laps)
-  require counter.are_in_step(satellite, second, later, later_laps)
+  require are_in_one_run(satellite, earlier, first, earlier_laps)
+  require are_in_one_run(satellite, second, later, later_laps)
   require earlier.time.micros() <= second.time.micros() + tolerance
   require later.time.micros() >= first.time.micros() - tolerance
 
@@ -280,5 +344,16 @@ pub proof fn lookalikes_are_in_doubt(
 
   // From one row to the other by way of the two frames, each of three steps slips by a tolerance.
   spec across = counter.frames_after(satellite, first, second, -earlier_laps - later_laps)
-  prove counter.slip_after(satellite, first, second, across) <= 3 * tolerance * 1000
+  match satellite.pace {
+    :steady => {
+      prove counter.slip_after(satellite, first, second, across) <= 3 * tolerance * 1000
+    }
+    :varying => {
+      prove -across * satellite.frame_interval
+        <= (first.time.micros() - second.time.micros() + 3 * tolerance) * 1000
+      prove (first.counter - second.counter).floor_mod(satellite.wraps_at) <= -across
+    }
+  }
+
+  prove is_small_jump(satellite, first, second)
 }

@@ -1,7 +1,11 @@
-import ./helpers { aurora, heard }
+import ./helpers { aurora, bursty, heard }
+import ./sky { Sky }
 
-fn unclear_in(sightings: [Sighting]) -> List<(Int, Int, List<Size>)> {
-  find_unclear(Reception { satellite: aurora, sightings })
+fn unclear_in(
+  sightings: [Sighting],
+  satellite: Satellite = aurora,
+) -> List<(Int, Int, List<Size>)> {
+  find_unclear(Reception { satellite, sightings })
     .map(period => (period.from.seconds(), period.to.seconds(), period.files))
 }
 
@@ -53,4 +57,36 @@ test "periods that overlap are merged, whatever their order" {
     heard(2, 40, 140_000),
     heard(2, 0, 100_000),
   ]) == [(94, 146, [1, 2]), (494, 506, [0])]
+}
+
+// Whether this row is unclear after one with counter 1, if the pace varies.
+fn is_unclear_after_1(next: u8, ms_later: Int) -> Bool {
+  not unclear_in([heard(0, 1, 0), heard(0, next, ms_later)], bursty).is_empty()
+}
+
+test is_unclear_after_1 {
+  // It follows, or only just doesn't.
+  2, 5000    => false
+  2, -1000   => false
+  2, -1001   => true
+  11, 8000   => false
+  11, 7999   => true
+  1, 254_000 => false
+  1, 253_999 => true
+  // The counters are close, or only just aren't.
+  11, 4000   => true
+  11, 3999   => false
+  247, 4000  => true
+  247, 3999  => false
+  247, -4000 => true
+  247, -3999 => false
+}
+
+test "a counter that's listed twice is unclear at a varying pace too" {
+  expect unclear_in([heard(0, 0, 100_000), heard(0, 99, 101_000), heard(0, 0, 106_000)], bursty)
+    == [(94, 112, [0])]
+}
+
+test "slowing and pausing are never unclear, if the pace varies" (seed: u32) {
+  expect find_unclear(Sky(seed, stations: 8, restarts: false, pace: :varying).reception).is_empty()
 }

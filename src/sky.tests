@@ -3,7 +3,7 @@
 import random
 import ./frames { Reception }
 import ./helpers { aurora, heard }
-import ./satellites { Satellite }
+import ./satellites { Pace, Satellite }
 
 const wraps_at = 32
 
@@ -24,24 +24,31 @@ fn Sky.record(edit self, edit rng: random.Rng, take received: List<Sent>) {
   @files.push(received)
 }
 
+// Frames come in bursts, with lulls that may be longer than a lap.
+fn lull_ms(edit rng: random.Rng, pace: Pace) -> Int {
+  if pace is :steady { return 0 }
+  rng.below([1, 1, 1, 1, 1, 500, 8000, 70_000][rng.below(8)])
+}
+
 // Each station hears a stretch of the frames, and loses some. With `restarts`, the satellite
 // often reboots, and each time one more file has the frames just before and after.
-pub fn Sky.new(seed: u32, stations: Size, restarts: Bool) -> Sky {
+pub fn Sky.new(seed: u32, stations: Size, restarts: Bool, pace: Pace = :steady) -> Sky {
   var rng = random.new(seed), sent = List<Sent>()
   sent.push(Sent { boot: 0, number: rng.below(wraps_at), ms: 0 })
   while sent.size < 120 {
     last = sent[sent.size - 1]
+    ms = last.ms + 1000 + lull_ms(edit rng, pace)
     if restarts and rng.below(if last.number < 3 { 4 } else { 40 }) == 0 {
-      sent.push(Sent { boot: last.boot + 1, number: 0, ms: last.ms + 1000 + rng.below(3000) })
+      sent.push(Sent { boot: last.boot + 1, number: 0, ms: ms + rng.below(3000) })
     } else {
-      sent.push(Sent { ..last, number: last.number + 1, ms: last.ms + 1000 })
+      sent.push(Sent { ..last, number: last.number + 1, ms })
     }
   }
 
   var sky = Sky {
     sent,
     files: [],
-    reception: Reception { satellite: Satellite { ..aurora, wraps_at } },
+    reception: Reception { satellite: Satellite { ..aurora, wraps_at, pace } },
   }
 
   for _ in 0..stations {
