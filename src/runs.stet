@@ -2,11 +2,9 @@
 import ./counter
 import ./endings { Endings }
 import ./frames { Frame, Sighting }
-import ./satellites { Counter, Satellite, nanoseconds }
+import ./gaps { Gap }
+import ./satellites { Satellite, nanoseconds }
 import ./spans { Spans }
-
-// Frames that no station received intact, between two that some station did.
-pub data Gap { frames: i128, first: Counter, last: Counter, after: Moment, before: Moment }
 
 pub data Run { first: Sighting, last: Sighting, wraps: i128, frames: Size, gaps: List<Gap> }
 
