@@ -129,3 +129,10 @@ pub fn Frame.holders(self) -> List<Size> {
 
 // The earliest time that any station gave for it.
 pub fn Frame.time(self) -> Moment { @sightings[0].time }
+
+// The frames' positions in order of time. A tie keeps `group`'s order, which is by counter.
+pub fn in_order_of_time(all: [Frame]) -> List<Size> {
+  var in_order: List<Size> = List.filled_by(all.size, frame => frame)
+  in_order.sort_by_int(frame => all[frame].time().micros())
+  in_order
+}

@@ -5,6 +5,7 @@ import ./frames { Frame, Sighting }
 import ./gaps { Gap }
 import ./satellites { Satellite, nanoseconds }
 import ./spans { Spans }
+import ./varying
 
 pub data Run { first: Sighting, last: Sighting, wraps: i128, frames: Size, gaps: List<Gap> }
 
@@ -31,10 +32,8 @@ fn drop_ended(edit tips: List<Tip>, satellite: Satellite, now: Moment) {
 
 // Each frame is measured from the run's latest one, so that a clock's slow drift doesn't add up.
 fn unwrap(satellite: Satellite, all: [Frame]) -> List<Members> {
-  var in_order = List.filled_by(all.size, frame => frame)
-  in_order.sort_by_int(frame => all[frame].time().micros())
   var runs = List<Members>(), tips = List<Tip>()
-  for frame in in_order {
+  for frame in frames.in_order_of_time(all) {
     sighting = all[frame].sightings[0]
     fitting = tips.find_last_where(tip => {
       counter.step(satellite, tip.sighting, sighting).is_on_time(satellite)
@@ -159,8 +158,24 @@ fn summarize(satellite: Satellite, all: [Frame], take members: Members) -> Run {
   }
 }
 
+fn summarize_varying(satellite: Satellite, members: [Sighting]) -> Run {
+  first = members[0]
+  var number = i128(first.counter), missing = List<Gap>()
+  for at in 1..members.size {
+    number += counter.advance(satellite, members[at - 1], members[at])
+    if gaps.when_varying(satellite, members[at - 1], members[at]) is some(gap) { missing.push(gap) }
+  }
+
+  last = members[members.size - 1]
+  Run { first, last, wraps: number / satellite.wraps_at, frames: members.size, gaps: missing }
+}
+
 // The runs are in the order in which they began.
 pub fn find(satellite: Satellite, all: [Frame]) -> List<Run> {
+  if satellite.pace is :varying {
+    return varying.line_up(satellite, all).map(run => summarize_varying(satellite, run.list()))
+  }
+
   joined = join(satellite, all, unwrap(satellite, all))
   var runs = List<Run>()
   for members in take joined { runs.push(summarize(satellite, all, members)) }

@@ -79,6 +79,33 @@ test "the gaps are just the frames that no station received" (seed: u32) {
   expect found.flat_map(run => run.gaps.map(gap => (gap.frames, Int(gap.first)))) == missing
 }
 
+test "a varying satellite makes one run, whose gaps are true to what was sent" (seed: u32) {
+  sky = Sky(seed, stations: each(2, 6), restarts: false, pace: :varying)
+  var heard_at = Map<Int, Moment>()
+  for at, sent in sky.files.flat_map(file => file) {
+    time = sky.reception.sightings[at].time
+    heard_at[sent.number] = min(time, heard_at.get(sent.number) else time)
+  }
+
+  numbers = heard_at.keys().sorted()
+  found = runs_of(sky.reception.sightings, sky.reception.satellite)
+  expect found.size == min(numbers.size, 1) and found.sum(run => run.frames) == numbers.size
+  var unmatched = found.flat_map(run => run.gaps)
+  for at in 1..numbers.size {
+    (from, to) = (numbers[at - 1], numbers[at])
+    if unmatched.first()?.after == heard_at[from] and unmatched.first()?.before == heard_at[to] {
+      gap = unmatched.remove(0)
+      expect gap.first == (from + 1) % 32 and gap.last == (to - 1) % 32
+      expect gap.frames == (to - from - 1) % 32
+      expect gap.frames == to - from - 1 or gap.may_hide_laps
+    } else {
+      expect to == from + 1
+    }
+  }
+
+  expect unmatched.is_empty()
+}
+
 test "no stray frames hide a gap that one download has frames on both sides of" (seed: u32) {
   var rng = random.new(seed)
   for _ in 0..20 {

@@ -1,0 +1,97 @@
+import random
+import ./helpers { bursty, heard }
+
+fn lined_up(satellite: Satellite, sightings: [Sighting]) -> List<List<Sighting>> {
+  line_up(satellite, frames.group(sightings, satellite.tolerance)).map(run => run.list())
+}
+
+// Each run's counters.
+fn outline(sightings: [Sighting]) -> List<Text> {
+  lined_up(bursty, sightings).map(run => run.map(frame => "{frame.counter}").join(" "))
+}
+
+test "a frame goes before those at a run's end that follow it" {
+  expect outline([]).is_empty()
+  expect outline([heard(0, 1, 0), heard(0, 255, 0), heard(0, 0, 0)]) == ["255 0 1"]
+  expect outline([heard(0, 0, 0), heard(0, 6, 9000), heard(0, 5, 10_000)]) == ["0 5 6"]
+  expect outline([heard(0, 0, 0), heard(0, 6, 9000), heard(0, 5, 10_001)]) == ["0 6", "5"]
+}
+
+test "a run that another interrupts is only open while a download spans its silence" {
+  start = [heard(0, 0, 0), heard(1, 100, 5000)]
+  expect outline(start + [heard(0, 1, 9000)]) == ["0 1", "100"]
+  expect outline(start + [heard(1, 1, 9000)]) == ["0", "100", "1"]
+}
+
+test "a frame prefers an advance of 1, and then the run that took a frame last" {
+  start = [heard(0, 15, 0), heard(0, 12, 5000)]
+  expect outline(start + [heard(0, 16, 20_000)]) == ["15 16", "12"]
+  expect outline(start + [heard(0, 17, 20_000)]) == ["15", "12 17"]
+}
+
+// A slow model of the rules in NOTES.md, which tries every run, place and download.
+data Model {
+  satellite: Satellite,
+  all: [Frame],
+  runs: List<List<Sighting>> = [],
+  takers: List<Size> = [],
+}
+
+fn Model.advance(self, from: Sighting, to: Sighting) -> Int {
+  to.counter - from.counter + if to.counter > from.counter { 0 } else { @satellite.wraps_at }
+}
+
+fn Model.follows(self, from: Sighting, to: Sighting) -> Bool {
+  @advance(from, to) * @satellite.frame_interval
+    <= (to.time - from.time + @satellite.tolerance).micros() * 1000
+}
+
+fn Model.is_spanned(self, from: Moment, to: Moment) -> Bool {
+  before = @all.filter(frame => frame.time() <= from).flat_map(frame => frame.holders())
+  @all.any(frame => frame.time() >= to and frame.holders().any(file => before.has(file)))
+}
+
+fn Model.place(self, run: Size, frame: Sighting) -> Int {
+  var place = Int(@runs[run].size)
+  while place > 0 and @follows(frame, @runs[run][place - 1]) { place -= 1 }
+  place
+}
+
+fn Model.last(self, run: Size) -> Sighting { @runs[run][@runs[run].size - 1] }
+
+fn Model.add(edit self, frame: Sighting) {
+  fitting = @takers.filter(run => {
+    place = @place(run, frame)
+    place == 0 or @follows(@runs[run][place - 1], frame)
+  })
+
+  open = fitting.filter(run => @takers.last() == run or @is_spanned(@last(run).time, frame.time))
+  next_in_line = open.filter(run => @advance(@last(run), frame) == 1)
+  taker = next_in_line.last() else open.last() else @runs.size
+  @runs.grow_to(taker + 1, [])
+  at = @place(taker, frame)
+  @runs[taker].insert(at, frame)
+  @takers = @takers.filter(run => run != taker) + [taker]
+}
+
+fn modeled(satellite: Satellite, sightings: [Sighting]) -> List<List<Sighting>> {
+  all = frames.group(sightings, satellite.tolerance)
+  var model = Model { satellite, all }
+  for frame in all.map(each => each.sightings[0]).sorted_by(each => (each.time, each.counter)) {
+    model.add(frame)
+  }
+
+  model.runs
+}
+
+test "any frames are lined up as the slow model lines them up" (seed: u32) {
+  var rng = random.new(seed)
+  satellite = Satellite { ..bursty, wraps_at: each(17, 40, 200), frame_interval: 500_000_000 }
+  sightings = List.filled_by(rng.below(60), _ => {
+    burst = rng.below(12)
+    file = (burst + rng.below(2)) / 4
+    heard(file, u8(rng.below(satellite.wraps_at)), burst * 5000 + rng.below(8) * 250)
+  })
+
+  expect lined_up(satellite, sightings) == modeled(satellite, sightings)
+}
