@@ -3,6 +3,7 @@ import printf
 import time
 import ./archive { Archive }
 import ./frames { Disagreement, Sighting }
+import ./gaps { Gap }
 import ./plan { Plan, Survey }
 import ./runs
 
@@ -82,15 +83,24 @@ fn Page.add_left_alone(edit self, found: Archive) {
 
 fn between(from: Moment, to: Moment) -> Text { "between {time.format(from)} and {time.format(to)}" }
 
+fn at_least(may_be_more: Bool) -> Str {
+  if may_be_more { "at least " } else { "" }
+}
+
+fn gap_line(gap: Gap) -> Text {
+  times = between(gap.after, gap.before)
+  if gap.frames == 0 { return "possible gap: whole laps, {times}" }
+  missing = "{at_least(gap.may_hide_laps)}{count(gap.frames, "frame")}"
+  "gap: {missing}, counter {gap.first} to {gap.last}, {times}"
+}
+
 fn Page.add_runs(edit self, survey: Survey) {
   for at, run in runs.find(survey.satellite, survey.frames) {
-    counters = "counter {run.first.counter} to {run.last.counter} with {count(run.wraps, "wrap")}"
+    wraps = "{at_least(run.gaps.any(gap => gap.may_hide_laps))}{count(run.wraps, "wrap")}"
+    counters = "counter {run.first.counter} to {run.last.counter} with {wraps}"
     times = "from {time.format(run.first.time)} to {time.format(run.last.time)}"
     @line("  run {at + 1}: {count(run.frames, "frame")}, {counters}, {times}")
-    for gap in run.gaps {
-      missing = "{count(gap.frames, "frame")}, counter {gap.first} to {gap.last}"
-      @line("    gap: {missing}, {between(gap.after, gap.before)}")
-    }
+    for gap in run.gaps { @line("    {gap_line(gap)}") }
   }
 }
 
