@@ -1,5 +1,5 @@
 import random
-import ./helpers { aurora, heard, pass }
+import ./helpers { aurora, bursty, heard, pass }
 import ./sky { Sky }
 
 fn runs_of(sightings: [Sighting], satellite: Satellite = aurora) -> List<Run> {
@@ -135,6 +135,32 @@ test "no stray frames hide a gap that one download has frames on both sides of" 
           after: run[at - 1].time,
           before: run[at].time,
         })
+      }
+    }
+  }
+}
+
+test "nor do strays that no frames fit, if the pace varies" (seed: u32) {
+  var rng = random.new(seed)
+  satellite = Satellite { ..bursty, tolerance: 4s }
+  for _ in 0..100 {
+    var run = List<Sighting>(), number = 0, ms = 0
+    for _ in 0..8 {
+      advance = 1 + rng.below(2)
+      number += advance
+      ms += advance * 1000 + rng.below([1, 1, 3000][rng.below(3)])
+      run.push(heard(rng.below(5), u8(number), ms + rng.below(4001)))
+    }
+
+    strays = List.filled_by(rng.below(20), _ => {
+      heard(rng.below(7), u8(100 + rng.below(80)), rng.below(ms + 4000))
+    })
+
+    shown = runs_of(run + strays, satellite).flat_map(found => found.gaps)
+    for at in 1..run.size {
+      if not run[..at].any(a => run[at..].any(b => a.file == b.file)) { continue }
+      for missed in run[at - 1].counter + 1..run[at].counter {
+        expect shown.any(gap => gap.first <= missed <= gap.last)
       }
     }
   }

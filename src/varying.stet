@@ -5,41 +5,50 @@ import ./lineup { Lineup, Place }
 import ./satellites { Satellite }
 import ./spans { Spans }
 
-// `turn` is when it last took a frame, counted in frames.
-data Growing { lineup: Lineup, turn: Size }
+// `turn` is when it last took a frame, counted in frames, and `latest` is that frame's time.
+data Growing { lineup: Lineup, turn: Size, latest: Moment }
 
-data Choice { run: Size, place: Place }
+// A run that could take a frame.
+data Choice { run: Size, place: Place, is_open: Bool, advances_by_1: Bool, turn: Size }
+
+fn Choice.rank(self) -> (Bool, Bool, Size) { (@is_open, @advances_by_1, @turn) }
 
 data Sorter { satellite: Satellite, spanned: Spans, runs: List<Growing> = [], turn: Size = 0 }
 
-fn Sorter.is_open(self, run: Growing, now: Moment) -> Bool {
-  run.turn == @turn or @spanned.reach_both(run.lineup.last().time, now)
+fn Sorter.try_run(self, run: Size, frame: Sighting) -> Choice? {
+  Growing { lineup, turn, latest } = @runs[run]
+  place = try lineup.place_for(@satellite, frame)
+  is_open = turn == @turn or @spanned.reach_both(lineup.last().time, frame.time)
+
+  // A download's only frame before a gap may have been heard after the run's last. A stray mustn't
+  // hide that gap either (rule 9 in NOTES.md).
+  if not is_open
+      and not (@spanned.reach_both(latest, frame.time)
+        and lineup.adds_gap(@satellite, place, frame)) {
+    return none
+  }
+
+  advances_by_1 = counter.advance(@satellite, lineup.last(), frame) == 1
+  Choice { run, place, is_open, advances_by_1, turn }
 }
 
 fn Sorter.choose(self, frame: Sighting) -> Choice? {
-  var best: Choice? = none, best_rank = (false, 0)
-  for at, run in @runs {
-    rank = (counter.advance(@satellite, run.lineup.last(), frame) == 1, Int(run.turn))
-    if rank > best_rank
-        and @is_open(run, frame.time)
-        and run.lineup.place_for(@satellite, frame) is some(place) {
-      best = Choice { run: at, place }
-      best_rank = rank
-    }
-  }
-
-  best
+  List
+    .filled_by(@runs.size, run => run)
+    .filter_map(run => @try_run(run, frame))
+    .max_by(choice => choice.rank())
 }
 
 fn Sorter.add(edit self, frame: Sighting) {
-  choice = @choose(frame)
+  chosen = @choose(frame)
   @turn += 1
-  match choice {
-    none => @runs.push(Growing { lineup: Lineup(frame), turn: @turn })
-    some(Choice { run, place }) => {
-      @runs[run].lineup.insert(place, frame)
-      @runs[run].turn = @turn
-    }
+  if chosen is some(choice) {
+    edit run = @runs[choice.run]
+    run.lineup.insert(choice.place, frame)
+    run.turn = @turn
+    run.latest = frame.time
+  } else {
+    @runs.push(Growing { lineup: Lineup(frame), turn: @turn, latest: frame.time })
   }
 }
 

@@ -23,6 +23,13 @@ test "a run that another interrupts is only open while a download spans its sile
   expect outline(start + [heard(1, 1, 9000)]) == ["0", "100", "1"]
 }
 
+test "a run that's only spanned from its latest frame takes a frame just to show a gap" {
+  start = [heard(0, 1, 1000), heard(1, 0, 1500), heard(2, 100, 6000)]
+  expect outline(start + [heard(1, 10, 10_000)]) == ["0 1 10", "100"]
+  expect outline(start + [heard(1, 2, 10_000)]) == ["0 1", "100", "2"]
+  expect outline(start + [heard(1, 110, 200_000)]) == ["0 1", "100 110"]
+}
+
 test "a frame prefers an advance of 1, and then the run that took a frame last" {
   start = [heard(0, 15, 0), heard(0, 12, 5000)]
   expect outline(start + [heard(0, 16, 20_000)]) == ["15 16", "12"]
@@ -41,8 +48,8 @@ fn Model.advance(self, from: Sighting, to: Sighting) -> Int {
   to.counter - from.counter + if to.counter > from.counter { 0 } else { @satellite.wraps_at }
 }
 
-fn Model.follows(self, from: Sighting, to: Sighting) -> Bool {
-  @advance(from, to) * @satellite.frame_interval
+fn Model.follows(self, from: Sighting, to: Sighting, laps: Int = 0) -> Bool {
+  (@advance(from, to) + laps * @satellite.wraps_at) * @satellite.frame_interval
     <= (to.time - from.time + @satellite.tolerance).micros() * 1000
 }
 
@@ -59,6 +66,15 @@ fn Model.place(self, run: Size, frame: Sighting) -> Int {
 
 fn Model.last(self, run: Size) -> Sighting { @runs[run][@runs[run].size - 1] }
 
+fn Model.would_hide_gap(self, run: Size, frame: Sighting) -> Bool {
+  members = @runs[run]
+  place = @place(run, frame)
+  if 0 < place < members.size { return false }
+  (from, to) = if place == 0 { (frame, members[0]) } else { (@last(run), frame) }
+  (@advance(from, to) > 1 or @follows(from, to, laps: 1))
+    and members.any(each => @is_spanned(each.time, frame.time))
+}
+
 fn Model.add(edit self, frame: Sighting) {
   fitting = @takers.filter(run => {
     place = @place(run, frame)
@@ -66,8 +82,9 @@ fn Model.add(edit self, frame: Sighting) {
   })
 
   open = fitting.filter(run => @takers.last() == run or @is_spanned(@last(run).time, frame.time))
-  next_in_line = open.filter(run => @advance(@last(run), frame) == 1)
-  taker = next_in_line.last() else open.last() else @runs.size
+  able = if open.is_empty() { fitting.filter(run => @would_hide_gap(run, frame)) } else { open }
+  next_in_line = able.filter(run => @advance(@last(run), frame) == 1)
+  taker = next_in_line.last() else able.last() else @runs.size
   @runs.grow_to(taker + 1, [])
   at = @place(taker, frame)
   @runs[taker].insert(at, frame)
