@@ -3,6 +3,7 @@ import ./counter
 import ./endings { Endings }
 import ./frames { Frame, Sighting }
 import ./gaps { Gap }
+import ./lineup { Lineup }
 import ./satellites { Satellite, nanoseconds }
 import ./spans { Spans }
 import ./varying
@@ -158,22 +159,26 @@ fn summarize(satellite: Satellite, all: [Frame], take members: Members) -> Run {
   }
 }
 
-fn summarize_varying(satellite: Satellite, members: [Sighting]) -> Run {
-  first = members[0]
-  var number = i128(first.counter), missing = List<Gap>()
-  for at in 1..members.size {
-    number += counter.advance(satellite, members[at - 1], members[at])
-    if gaps.when_varying(satellite, members[at - 1], members[at]) is some(gap) { missing.push(gap) }
-  }
+fn summarize_varying(satellite: Satellite, members: Lineup) -> Run {
+  first = members.first()
+  var run = Run { first, last: first, wraps: 0, frames: 0, gaps: [] }
+  members.each_frame(next => {
+    if run.frames > 0 {
+      if next.counter <= run.last.counter { run.wraps += 1 }
+      if gaps.when_varying(satellite, run.last, next) is some(gap) { run.gaps.push(gap) }
+    }
 
-  last = members[members.size - 1]
-  Run { first, last, wraps: number / satellite.wraps_at, frames: members.size, gaps: missing }
+    run.last = next
+    run.frames += 1
+  })
+
+  run
 }
 
 // The runs are in the order in which they began.
 pub fn find(satellite: Satellite, all: [Frame]) -> List<Run> {
   if satellite.pace is :varying {
-    return varying.line_up(satellite, all).map(run => summarize_varying(satellite, run.list()))
+    return varying.line_up(satellite, all).map(run => summarize_varying(satellite, run))
   }
 
   joined = join(satellite, all, unwrap(satellite, all))

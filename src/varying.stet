@@ -18,7 +18,7 @@ data Sorter { satellite: Satellite, spanned: Spans, runs: List<Growing> = [], tu
 fn Sorter.try_run(self, run: Size, frame: Sighting) -> Choice? {
   Growing { lineup, turn, latest } = @runs[run]
   place = try lineup.place_for(@satellite, frame)
-  is_open = turn == @turn or @spanned.reach_both(lineup.last().time, frame.time)
+  is_open = turn == @turn or @spanned.reach_both(lineup.last.time, frame.time)
 
   // A download's only frame before a gap may have been heard after the run's last. A stray mustn't
   // hide that gap either (rule 9 in NOTES.md).
@@ -28,7 +28,7 @@ fn Sorter.try_run(self, run: Size, frame: Sighting) -> Choice? {
     return none
   }
 
-  advances_by_1 = counter.advance(@satellite, lineup.last(), frame) == 1
+  advances_by_1 = counter.advance(@satellite, lineup.last, frame) == 1
   Choice { run, place, is_open, advances_by_1, turn }
 }
 
@@ -44,11 +44,11 @@ fn Sorter.add(edit self, frame: Sighting) {
   @turn += 1
   if chosen is some(choice) {
     edit run = @runs[choice.run]
-    run.lineup.insert(choice.place, frame)
+    run.lineup.insert(@satellite, choice.place, frame)
     run.turn = @turn
     run.latest = frame.time
   } else {
-    @runs.push(Growing { lineup: Lineup(frame), turn: @turn, latest: frame.time })
+    @runs.push(Growing { lineup: Lineup(@satellite, frame), turn: @turn, latest: frame.time })
   }
 }
 

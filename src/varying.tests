@@ -1,8 +1,8 @@
 import random
-import ./helpers { bursty, heard }
+import ./helpers { bursty, frames_of, heard }
 
 fn lined_up(satellite: Satellite, sightings: [Sighting]) -> List<List<Sighting>> {
-  line_up(satellite, frames.group(sightings, satellite.tolerance)).map(run => run.list())
+  line_up(satellite, frames.group(sightings, satellite.tolerance)).map(run => frames_of(run))
 }
 
 // Each run's counters.
