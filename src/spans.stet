@@ -35,3 +35,8 @@ pub fn Spans.reach_both(self, from: Moment, to: Moment) -> Bool {
   begun = @widest.partition_point(span => span.from <= from)
   begun > 0 and to <= @widest[begun - 1].to
 }
+
+// The earliest time from which a download reaches this one.
+pub fn Spans.earliest_reaching(self, to: Moment) -> Moment? {
+  @widest.get(@widest.partition_point(span => span.to < to))?.from
+}

@@ -1,8 +1,9 @@
 // Chooses the run for each frame of a satellite whose pace varies.
+import sorted
 import ./counter
 import ./frames { Frame, Sighting }
 import ./lineup { Lineup, Place }
-import ./satellites { Satellite }
+import ./satellites { Satellite, nanoseconds }
 import ./spans { Spans }
 
 // `turn` is when it last took a frame, counted in frames, and `latest` is that frame's time.
@@ -13,12 +14,27 @@ data Choice { run: Size, place: Place, is_open: Bool, advances_by_1: Bool, turn:
 
 fn Choice.rank(self) -> (Bool, Bool, Size) { (@is_open, @advances_by_1, @turn) }
 
-data Sorter { satellite: Satellite, spanned: Spans, runs: List<Growing> = [], turn: Size = 0 }
+fn better(a: Choice?, b: Choice?) -> Choice? {
+  first = a else return b
+  second = b else return a
+  if first.rank() >= second.rank() { a } else { b }
+}
+
+data Sorter {
+  satellite: Satellite,
+  spanned: Spans,
+  runs: List<Growing> = [],
+  // The run that took the previous frame.
+  current: Size? = none,
+  // The last frame of each other run that may still go on, by its counter and the run's position.
+  // Stray frames can make too many runs to try them all.
+  waiting: sorted.SortedMap<(Int, Int), Sighting>,
+}
 
 fn Sorter.try_run(self, run: Size, frame: Sighting) -> Choice? {
   Growing { lineup, turn, latest } = @runs[run]
   place = try lineup.place_for(@satellite, frame)
-  is_open = turn == @turn or @spanned.reach_both(lineup.last.time, frame.time)
+  is_open = @current == run or @spanned.reach_both(lineup.last.time, frame.time)
 
   // A download's only frame before a gap may have been heard after the run's last. A stray mustn't
   // hide that gap either (rule 9 in NOTES.md).
@@ -32,30 +48,83 @@ fn Sorter.try_run(self, run: Size, frame: Sighting) -> Choice? {
   Choice { run, place, is_open, advances_by_1, turn }
 }
 
-fn Sorter.choose(self, frame: Sighting) -> Choice? {
-  List
-    .filled_by(@runs.size, run => run)
-    .filter_map(run => @try_run(run, frame))
-    .max_by(choice => choice.rank())
+// A run can only take a frame that follows its last one, or is followed by it.
+fn could_meet(satellite: Satellite, last: Sighting, frame: Sighting) -> Bool {
+  counter.follows(satellite, last, frame) or counter.follows(satellite, frame, last)
 }
 
-fn Sorter.add(edit self, frame: Sighting) {
-  chosen = @choose(frame)
-  @turn += 1
-  if chosen is some(choice) {
+// The best waiting run whose last counter is in this range, which may go past either end of the
+// lap.
+fn Sorter.best_waiting(edit self, frame: Sighting, lowest: Int, highest: Int) -> Choice? {
+  var best: Choice? = none, ended = List<(Int, Int)>()
+  for laps in -1..=1 {
+    shift = laps * @satellite.wraps_at
+    in_range = @waiting.iter().at_least((lowest + shift, 0)).less_than((highest + shift + 1, 0))
+    for (key, last) in in_range.pairs() {
+      if not could_meet(@satellite, last, frame) { continue }
+      (_, run) = key
+      if @spanned.reach_both(@runs[run].latest, frame.time) {
+        best = better(best, @try_run(run, frame))
+      } else {
+        ended.push(key)
+      }
+    }
+  }
+
+  for key in ended { _ = @waiting.remove(key) }
+  best
+}
+
+// How far the counter can go in this time and a tolerance, up to a lap.
+fn most_frames_in(satellite: Satellite, time: Duration) -> Int {
+  available = nanoseconds(time) + nanoseconds(satellite.tolerance)
+  Int(min(available / satellite.frame_interval, satellite.wraps_at))
+}
+
+// The open runs that would rank highest are tried first, which settles all but a few frames.
+fn Sorter.choose(edit self, frame: Sighting) -> Choice? {
+  staying = @try_run(try @current, frame)
+  if staying?.advances_by_1 == true { return staying }
+  resuming = @best_waiting(frame, frame.counter - 1, frame.counter - 1)
+  if resuming?.is_open == true { return resuming }
+  if staying is not none { return staying }
+
+  // These are all the counters that could meet this one. A run's last frame was heard less than a
+  // tolerance before its latest, which a download has to reach.
+  reached = @spanned.earliest_reaching(frame.time) else panic("some download has this frame")
+  behind = most_frames_in(@satellite, frame.time - reached + @satellite.tolerance)
+  ahead = most_frames_in(@satellite, 0s)
+  better(
+    @best_waiting(frame, frame.counter - behind, frame.counter - 1),
+    @best_waiting(frame, frame.counter + 1, frame.counter + ahead),
+  )
+}
+
+fn Sorter.make_current(edit self, run: Size) {
+  previous = replace(edit @current, run) else return
+  if previous == run { return }
+  _ = @waiting.remove((@runs[run].lineup.last.counter, run))
+  last = @runs[previous].lineup.last
+  _ = @waiting.put((last.counter, previous), last)
+}
+
+fn Sorter.add(edit self, turn: Size, frame: Sighting) {
+  if @choose(frame) is some(choice) {
+    @make_current(choice.run)
     edit run = @runs[choice.run]
     run.lineup.insert(@satellite, choice.place, frame)
-    run.turn = @turn
+    run.turn = turn
     run.latest = frame.time
   } else {
-    @runs.push(Growing { lineup: Lineup(@satellite, frame), turn: @turn, latest: frame.time })
+    @runs.push(Growing { lineup: Lineup(@satellite, frame), turn, latest: frame.time })
+    @make_current(@runs.size - 1)
   }
 }
 
 // The runs are in the order in which they began.
 pub fn line_up(satellite: Satellite, all: [Frame]) -> List<Lineup> {
-  var sorter = Sorter { satellite, spanned: Spans(all) }
-  for frame in frames.in_order_of_time(all) { sorter.add(all[frame].sightings[0]) }
+  var sorter = Sorter { satellite, spanned: Spans(all), waiting: sorted.SortedMap.new() }
+  for turn, frame in frames.in_order_of_time(all) { sorter.add(turn, all[frame].sightings[0]) }
   var lineups = List<Lineup>()
   for run in take sorter.runs { lineups.push(run.lineup) }
   lineups

@@ -6,8 +6,8 @@ fn lined_up(satellite: Satellite, sightings: [Sighting]) -> List<List<Sighting>>
 }
 
 // Each run's counters.
-fn outline(sightings: [Sighting]) -> List<Text> {
-  lined_up(bursty, sightings).map(run => run.map(frame => "{frame.counter}").join(" "))
+fn outline(sightings: [Sighting], satellite: Satellite = bursty) -> List<Text> {
+  lined_up(satellite, sightings).map(run => run.map(frame => "{frame.counter}").join(" "))
 }
 
 test "a frame goes before those at a run's end that follow it" {
@@ -28,6 +28,11 @@ test "a run that's only spanned from its latest frame takes a frame just to show
   expect outline(start + [heard(1, 10, 10_000)]) == ["0 1 10", "100"]
   expect outline(start + [heard(1, 2, 10_000)]) == ["0 1", "100", "2"]
   expect outline(start + [heard(1, 110, 200_000)]) == ["0 1", "100 110"]
+
+  after = [heard(0, 12, 1000), heard(1, 11, 1100), heard(2, 100, 1200)]
+  rougher = Satellite { ..bursty, tolerance: 4s }
+  expect outline(after + [heard(1, 9, 1300)], rougher) == ["9 11 12", "100"]
+  expect outline(after + [heard(1, 10, 1300)], rougher) == ["11 12", "100", "10"]
 }
 
 test "a frame prefers an advance of 1, and then the run that took a frame last" {
