@@ -20,7 +20,7 @@
 - A steady satellite's restart is *unclear* if, from one good row of an index to the next, the counter doesn't advance in step with the times, but is within three tolerances of doing so. A repeated or out-of-order row counts. At either pace, it's also unclear if any two good rows of one index have the same counter, and times within three tolerances, as when the times are too coarse to tell laps apart. Every file with a frame within three tolerances of those rows stays.
 - In a disagreement, every file with a copy of that frame stays, even if most agree.
 - Copies also disagree if a chain of close times links two that are further apart than the tolerance.
-- A station whose clock is out by more than the tolerance gets a run of its own. Its frames aren't compared with the others'.
+- A station whose clock is out by more than the tolerance gets a run of its own, except where a varying satellite's frames happen to fit. Its frames aren't compared with the others'.
 - A steady satellite's counter that pauses between passes, or drifts by more than the tolerance during a silence, begins a new run. A restart that happens to fit the old count is shown as a gap or a wrap. Runs and gaps are only reported, and don't decide which files stay.
 - If a steady satellite's run could join several, it joins the one that was heard last, and on a tie the one that began first. A joined run is one run in every way, including what may join it next. Runs are joined and numbered in the order that they began.
 - A download spans a silence by its frames' times as the preview shows them, which are the earliest that any station gave.

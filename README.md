@@ -20,7 +20,7 @@ Several ground stations hear the same satellite, so an archive of their download
       run 2: 4 frames, counter 0 to 3 with 0 wraps, from 2027-01-07T12:10:00.000Z to 2027-01-07T12:10:03.000Z
       disagreement: different bytes for 1 frame, first for counter 2 at 2027-01-07T12:10:02.000Z, in kiruna/2.raw, troll/2.raw
 
-A *run* lasts from one restart to the next, and a *gap* is frames inside it that no station got intact. If a stray frame or a station with a wrong clock is heard while a run is silent, what follows still joins that run, so long as it's in step to within the tolerance, and some download *spans* the silence: its good frames of that satellite reach both ends or beyond. Joining never changes which files stay.
+A *run* lasts from one restart to the next, and a *gap* is frames inside it that no station got intact. If a stray frame or a station with a wrong clock is heard while a steady satellite's run is silent, what follows still joins that run, so long as it's in step to within the tolerance, and some download *spans* the silence: its good frames of that satellite reach both ends or beyond. Joining never changes which files stay.
 
 With `--move-to`, it prints the same preview, and then moves each redundant file and its index to the same path under that folder:
 
@@ -45,6 +45,7 @@ At its top, `satellites.csv` describes each frame counter. If a satellite has se
 - `wraps_at` is how many values the counter has, such as 16384 for 14 bits.
 - `frame_interval` is the time from one frame to the next, such as `1.25ms`.
 - `time_tolerance` is the most by which two stations' times for one frame can differ, and the most by which the time between two frames can be out. So if times are rounded, allow for that. It has to be at least `1ms`, and under a quarter of the time that the counter takes to wrap.
+- `pace` is an optional column, and is `steady` or `varying`. Missing or empty means steady. See "A varying pace" below.
 
 Beside each download NAME, at any depth, `NAME.index.csv` lists its frames in the order that they arrived:
 
@@ -59,12 +60,30 @@ Beside each download NAME, at any depth, `NAME.index.csv` lists its frames in th
 
 Two good frames are *copies* if they have the same satellite and counter, and times within the tolerance. One stands in for the other only if their bytes have the same SHA-256 too.
 
+## A varying pace
+A steady satellite sends a frame at every interval. If yours sends in bursts, slows down or pauses, set its `pace` to `varying`, and give the *shortest* time between frames as its `frame_interval`:
+
+    satellite,wraps_at,frame_interval,time_tolerance,pace
+    AURORA,256,1s,2s,steady
+    BOREAS,16384,10ms,1s,varying
+
+The *advance* from one frame to another is how far the counter goes forward, from 1 to `wraps_at`, so an equal counter is a whole lap. The second *follows* the first if that many intervals are at most the second's time minus the first's, plus the tolerance.
+
+A run goes on for as long as its frames follow one another, however long the pauses. If another run interrupts it, it can still go on across a silence that some download spans. Runs never decide which files stay. But if a good row doesn't follow the satellite's previous one in its index, and their counters are close, that's an unclear restart, and the files near it stay. NOTES.md has the exact rules.
+
+Time no longer tells how many laps went by. Where there was time for another lap, the preview has one of these lines, and gives the run's wraps as "at least":
+
+    gap: at least 2 frames, counter 4 to 5, between T and T
+    possible gap: whole laps, between T and T
+
 ## Limits
 - Lost rows go unnoticed if their bytes pass for a header, or if a wrong but plausible damaged row covers them.
 - A garbled offset or length in a damaged row can get its download left alone.
 - Across a restart that no index shows, frames with the same counter and bytes, and times within the tolerance, count as one.
 - A file that can't be checked takes no part in disagreements.
 - Another run can still hide a gap that no download spans, and a restart that happens to fit the old count shows as a gap.
+- At a varying pace, a restart that the counter could have reached by counting on isn't seen, and may show as a gap.
+- At a varying pace, a stray frame or a wrong clock can show a false gap or hide a real one, where frames happen to fit it.
 - Nothing else should write to the archive during a prune, and no folder should be mounted twice inside it.
 
 ## What's proved, and what's only tested
@@ -80,8 +99,12 @@ Proved of the plan, for any frames that were read:
 - If a frame could be a copy of either of two rows in one index, its file is kept.
 - Every file with a frame near an unclear restart, as NOTES.md defines that, is kept. Just those times and files are found.
 - Every keeper has a frame that's in no other keeper, is in a disagreement, or is near an unclear restart.
-- If two good rows that follow each other in an index show a restart, and a frame from the run before it could pass for one from the run after, both count as near an unclear restart. That assumes that each frame's time agrees with its run's row to within the tolerance. NOTES.md says which restart can't be seen.
-- From one frame to another, the counter is unwrapped by the number of laps that best fits their times.
+- If two good rows that follow each other in an index show a restart, and a frame from the run before it could pass for one from the run after, both count as near an unclear restart. That assumes that each frame's time agrees with its run's row to within the tolerance, or at a varying pace, that there was time to count from one to the other. The limits above and NOTES.md say which restarts can't be seen.
+- From one frame to another, a steady satellite's counter is unwrapped by the number of laps that best fits their times.
+
+Proved of a varying satellite that keeps to its interval and tolerance, with no restart or stray frame:
+- Slowing or pausing never makes an unclear restart, if each index lists its frames once, in the order that they were sent.
+- Given two of its frames in the order that they were sent, any that were missed between them make a gap or a possible gap. Its count is never too high, and is exact unless it's marked "at least". Putting the frames in that order, in one run, is only tested.
 
 Proved of the moves:
 - A preview makes, moves and removes nothing.
@@ -97,8 +120,8 @@ Only tested:
 - Finding the downloads, gathering their readings, and parsing satellites.csv and the indexes. That includes which damaged rows are believed, noticing an index that was cut short, and the other reasons that a file can't be checked.
 - The whole command, against made-up stations that know what was sent, and many quick restarts, against a simulated satellite whose frames all have the same bytes.
 - That the set is the smallest possible, which is compared with trying every set. If more than 10 files that it has to choose among overlap at once, it may settle for a larger one.
-- The runs, the gaps and the preview's words. Joining is compared with a slow model, and the gaps with what was really sent, among stray frames.
+- The runs, the gaps and the preview's words. Joining, and a varying satellite's runs, are compared with slow models, and the gaps with what was really sent, among stray frames.
 - Which indexes an interrupted move left behind, and that those arrive in the destination.
 - Kills, power cuts, failing disks, two commands at once, and files that change meanwhile.
 
-It reads every good frame whole, and needs about 160 bytes of memory for each copy. 12 million small frames took 10 seconds and 1.8 GB on four cores.
+It reads every good frame whole, and needs about 160 bytes of memory for each copy. 12 million small frames took 10 seconds and 1.8 GB on four cores. A varying pace takes about as long, or up to half as long again if rough times put most frames far out of order. A download full of stray frames can take much longer: a million garbled counters took 17 seconds, and 200,000 strays that each counted up too fast took nearly two minutes.
