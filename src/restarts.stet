@@ -349,6 +349,7 @@ pub proof fn lookalikes_are_in_doubt(
       prove counter.slip_after(satellite, first, second, across) <= 3 * tolerance * 1000
     }
     :varying => {
+      // The counter went back by just what the two runs counted between the rows and the frames.
       prove -across * satellite.frame_interval
         <= (first.time.micros() - second.time.micros() + 3 * tolerance) * 1000
       prove (first.counter - second.counter).floor_mod(satellite.wraps_at) <= -across

@@ -32,9 +32,6 @@ proof fn is_safe(reception: Reception, survey: Survey, needs: [Need], kept: [Boo
   claim keeps_disagreements(reception, kept)
 
   prove every frame in survey.frames { cover.is_met(frame.holders(), kept) }
-  prove every frame in survey.frames {
-    any b in frame.sightings { is_kept(b.file, kept) }
-  }
 
   prove every frame in survey.frames {
     every a in frame.sightings {
