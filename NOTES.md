@@ -1,7 +1,7 @@
 # Notes
 
 ## Open questions about the spec
-- **Does rule 9 hold for a varying satellite, where no frame fits the stray?** It's taken to. A run is open if a download spans the time from its last frame, and that alone would break the rule when the download's only frame before a gap was heard after the run's last. So a frame that fits no open run may still go to one that a download spans from its *latest* frame, but only if that shows a gap at one of the run's ends. The alternative is to begin a new run there, and hide the gap.
+- **Can a download, an index or satellites.csv be a companion?** It's taken that none can, though its name may fit, as `pass7.bin` fits `pass7.raw`. Moving a keeper, a file that can't be checked or the index of either would break rules 1, 3, 6 and 8, and without satellites.csv the command can't be run again. A redundant download whose name fits is listed, counted and moved as a download.
 
 ## Rules that must always hold
 1. Every good frame that I had before pruning is still in my archive afterward.
@@ -15,6 +15,8 @@
 9. If one download has a run's frames on both sides of a gap, a stray frame that's out of step with that run never hides the gap. For a varying satellite, that's a stray that no frames happen to fit.
 10. If a varying satellite keeps to its interval and tolerance, with no restart or stray frame, it shows as one run. Every frame missed inside it falls in a gap or a possible gap. A gap's count is never too high, and is exact unless it says "at least".
 11. Such a satellite's slowing or pausing never makes an unclear restart.
+12. A prune that finishes has moved exactly the companions that its preview listed.
+13. If a prune is interrupted, running the same command again leaves none of those companions behind.
 
 ## Other rules
 - A steady satellite's restart is *unclear* if, from one good row of an index to the next, the counter doesn't advance in step with the times, but is within three tolerances of doing so. A repeated or out-of-order row counts. At either pace, it's also unclear if any two good rows of one index have the same counter, and times within three tolerances, as when the times are too coarse to tell laps apart. Every file with a frame within three tolerances of those rows stays.
@@ -29,9 +31,16 @@
 - A damaged row only shows that an index reaches its download's end if no good row follows it. If it runs past that end, it also has to start inside the download, and be no longer than that index's longest good frame. Only then is it a partial last frame, and otherwise a row that runs past the end lists no bytes.
 - A damaged row of length 0 lists no bytes, but can show that an index reaches the end. The unlisted stretch before it still has to pass for a header (rule 8).
 - An unlisted stretch is only given as the reason for leaving a download alone if there's no other, even that the download can't be read.
-- A file with no index is listed and left alone, and doesn't change the exit code. Links inside the archive aren't followed. Nor are those inside the destination, and one that's in the place of an archive's folder can stop a prune.
+- A file with no index is listed and left alone, unless it's a companion that moves, and doesn't change the exit code. Links inside the archive aren't followed. Nor are those inside the destination, and one that's in the place of an archive's folder can stop a prune.
 - Nothing is moved if a name that's needed in the destination is taken, even a folder's, or if any download or index has changed since it was read. A redundant file that changes while others are being moved stays, and the command stops there. One that changes after its last check is moved, and then named in an error if it changed before the moves ended.
 - A command waits while another is moving files in the same archive. Folders that become empty stay.
+
+### Companions
+README.md says what a *companion* is.
+- Only a regular file can be one, so a named pipe can't. Nor can an index whose download is missing.
+- A download that can't be checked isn't redundant, so its companions stay, even if it's a link. A download that's gone from the archive has no companions: it neither takes files along nor holds them back.
+- All the companions move before any download does. So a prune that stops early may have moved the companions of a download that's still there. Its message counts both, as in `stopped after moving 0 files and 2 companions`.
+- A listed companion that changes or goes missing stops a prune, just as a redundant download does.
 
 ### Varying satellites
 README.md says what *advance* and *follows* mean.
@@ -40,10 +49,11 @@ README.md says what *advance* and *follows* mean.
 - Frames are put in runs by their times in the preview, and lowest counter first on a tie.
 - A frame's place in a run is found by going back from its end, past the frames that follow this one, and stopping at the first that doesn't. It *fits* if it follows that one, or there is none.
 - The run that took the previous frame is *open*, and so is any other if a download spans the time from its last frame to this one. A run's first and last frames go by their places, and not by their times.
-- A frame goes to an open run that it fits, or else begins a new one. Among several, it prefers those from whose last frame its advance is 1, and then the one that took a frame most recently. Runs are numbered in the order that they began.
+- A frame goes to an open run that it fits, or else begins a new one, with the exception under "Decided by the owner". Among several, it prefers those from whose last frame its advance is 1, and then the one that took a frame most recently. Runs are numbered in the order that they began.
 - A run's wraps are counted by the advances between its neighbors.
 
 ### Decided by the owner
+- Rule 9 holds for a varying satellite. So a frame that fits no open run may still go to one that a download spans from its *latest* frame, but only if that shows a gap at one of the run's ends.
 - A steady satellite's runs are joined by the ends that the preview shows, which go by the counter. If no run qualifies that way, each run's earliest and latest frames are tried.
 - An index is a CSV file beside its download. Copies are compared by the bytes that it locates, and not by a checksum in it.
 - The operator states each satellite's wrap, frame interval, tolerance and pace. None is guessed.
