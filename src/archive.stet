@@ -14,13 +14,14 @@ pub fn index_name(download: Str) -> Text { download + index_suffix }
 // The stats are from before the files were read, so that a later change can be noticed.
 pub data Download { name: Text, stat: io.Stat, index_stat: io.Stat }
 
-pub data Problem { name: Text, reason: Text }
+// What isn't a download is a folder, or an index on its own.
+pub data Problem { name: Text, reason: Text, is_download: Bool = true }
 
 pub data Archive {
   // Only those that were read in full, in order of their names.
   downloads: List<Download> = [],
   receptions: List<Reception>,
-  unindexed: List<Text> = [],
+  unindexed: List<io.Entry> = [],  // These are in order of their names too.
   problems: List<Problem> = [],
 }
 
@@ -142,7 +143,8 @@ fn Archive.find_downloads(edit self, folder: io.Folder) -> List<Download> {
     "",
     _ => true,
     (name, e) => {
-      @problems.push(Problem { name, reason: "the folder can't be read: {e.reason}" })
+      reason = "the folder can't be read: {e.reason}"
+      @problems.push(Problem { name, reason, is_download: false })
     },
   )
 
@@ -153,11 +155,11 @@ fn Archive.find_downloads(edit self, folder: io.Folder) -> List<Download> {
     name = entry.name
     if name.strip_suffix(index_suffix) is some(download) {
       if not stats.has(download) or not can_be_download(download) {
-        @problems.push(Problem { name, reason: "its download is missing" })
+        @problems.push(Problem { name, reason: "its download is missing", is_download: false })
       }
     } else if can_be_download(name) {
       match stats.get(index_name(name)) {
-        none => @unindexed.push(name)
+        none => @unindexed.push(entry)
         some(index_stat) if entry.stat.kind is :file and index_stat.kind is :file =>
           downloads.push(Download { name, stat: entry.stat, index_stat })
         some(_) => @problems.push(Problem { name, reason: "it or its index isn't a regular file" })

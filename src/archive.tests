@@ -33,7 +33,7 @@ test "frames are read from downloads at any depth, and sorted by satellite" {
   expect archive.downloads.map(download => download.name) == ["1", "west/2"]
   expect archive.receptions[0].sightings == [sighting(0, 7, "uno"), sighting(1, 7, "one")]
   expect archive.receptions[1].sightings == [sighting(0, 9, "two")]
-  expect archive.unindexed == ["notes.txt"] and archive.problems.is_empty()
+  expect archive.unindexed.map(file => file.name) == ["notes.txt"] and archive.problems.is_empty()
 }
 
 test "a frame's digest covers all of its bytes, and none of the station's" {

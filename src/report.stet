@@ -78,7 +78,7 @@ fn Page.add_left_alone(edit self, found: Archive) {
   total = found.problems.size + found.unindexed.size
   if total > 0 { @line("Left alone: {count(total, "file")}") }
   for problem in found.problems { @line("  {problem.name}: {problem.reason}") }
-  for name in found.unindexed { @line("  {name}: it has no index") }
+  for file in found.unindexed { @line("  {file.name}: it has no index") }
 }
 
 fn between(from: Moment, to: Moment) -> Text { "between {time.format(from)} and {time.format(to)}" }
