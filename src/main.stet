@@ -81,7 +81,7 @@ fn preview(path: Path) {
 
 fn prune(path: Path, move_to: Path) {
   // The plan that's carried out was made from this folder's scan, and has been shown.
-  claim before moving.move_extras(source, _, downloads, carried_out) {
+  claim before moving.move_extras(source, _, downloads, carried_out, _) {
     any archive.scan(scanned, _) returned contents {
       identical(scanned, source)
         and downloads == contents.downloads
@@ -115,11 +115,13 @@ fn prune(path: Path, move_to: Path) {
   }
 
   (found, chosen) = show_plan(folder, known) catch io.Error(e) { fail unfinished(e.unquoted()) }
-  moved = moving.move_extras(folder, destination, found.downloads, chosen) catch e {
-    fail unfinished("stopped after moving {report.count(e.moved, "file")}: {e.cause.unquoted()}")
+  moved = moving.move_extras(folder, destination, found.downloads, chosen, []) catch e {
+    fail unfinished(
+      "stopped after moving {report.count(e.moved.downloads, "file")}: {e.cause.unquoted()}"
+    )
   }
 
-  print("\nMoved {report.count(moved, "file")}.\n")
+  print("\nMoved {report.count(moved.downloads, "file")}.\n")
   fail_if_unchecked(found)
 }
 

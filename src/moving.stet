@@ -1,10 +1,12 @@
-// Moves redundant downloads out of the archive, each with its index.
+// Moves redundant downloads out of the archive, with their indexes and companions.
 import io
 import ./archive { Download, index_name }
 import ./plan { Plan }
 
-// `moved` counts the downloads that were moved, with their indexes, before this happened.
-pub data Stopped { cause: io.Error, moved: Size }
+// A download only counts once its index has moved too.
+pub data Moved { downloads: Size = 0, companions: Size = 0 }
+
+pub data Stopped { cause: io.Error, moved: Moved }
 
 spec fn was_seen(folder: io.Folder, name: Str, stat: io.Stat) -> Bool {
   any io.Folder.stat(asked, path) returned some(found) {
@@ -27,32 +29,36 @@ spec fn has_arrived(destination: io.Folder, download: Download) -> Bool {
     and was_seen_moved(destination, index_name(download.name), download.index_stat)
 }
 
+fn check_file_unchanged(source: io.Folder, name: Str, seen: io.Stat) {
+  claim if succeeds { was_seen(source, name, seen) }
+
+  if source.stat(name) != seen { fail source.error(name, :changed) }
+}
+
 fn check_unchanged(source: io.Folder, download: Download) {
   claim if succeeds {
     was_seen(source, download.name, download.stat)
       and was_seen(source, index_name(download.name), download.index_stat)
   }
 
-  for (name, seen) in [
-    (download.name, download.stat),
-    (index_name(download.name), download.index_stat),
-  ] {
-    if source.stat(name) != seen { fail source.error(name, :changed) }
+  check_file_unchanged(source, download.name, download.stat)
+  check_file_unchanged(source, index_name(download.name), download.index_stat)
+}
+
+fn check_file_arrived(destination: io.Folder, name: Str, seen: io.Stat) {
+  claim if succeeds { was_seen_moved(destination, name, seen) }
+
+  found = destination.stat(name) else fail destination.error(name, :missing)
+  if found.size != seen.size or found.modified != seen.modified {
+    fail destination.error(name, :changed)
   }
 }
 
 fn check_arrived(destination: io.Folder, download: Download) {
   claim if succeeds { has_arrived(destination, download) }
 
-  for (name, seen) in [
-    (download.name, download.stat),
-    (index_name(download.name), download.index_stat),
-  ] {
-    found = destination.stat(name) else fail destination.error(name, :missing)
-    if found.size != seen.size or found.modified != seen.modified {
-      fail destination.error(name, :changed)
-    }
-  }
+  check_file_arrived(destination, download.name, download.stat)
+  check_file_arrived(destination, index_name(download.name), download.index_stat)
 }
 
 fn parent(name: Str) -> Str {
@@ -95,10 +101,13 @@ fn has_room(source: io.Folder, destination: io.Folder, name: Str) -> Bool {
   destination.stat(name) is none or has_both_names(source, destination, name)
 }
 
+fn check_name_free(source: io.Folder, destination: io.Folder, name: Str) {
+  if not has_room(source, destination, name) { fail destination.error(name, :exists) }
+}
+
 fn check_room(source: io.Folder, destination: io.Folder, download: Download) {
-  for name in [download.name, index_name(download.name)] {
-    if not has_room(source, destination, name) { fail destination.error(name, :exists) }
-  }
+  check_name_free(source, destination, download.name)
+  check_name_free(source, destination, index_name(download.name))
 
   var folder = parent(download.name)
   while not folder.is_empty() {
@@ -143,20 +152,44 @@ fn move_download(source: io.Folder, destination: io.Folder, download: Download) 
   move_file(source, destination, index_name(download.name))
 }
 
+// `made` has the folders that are ready, since making one syncs it even if it's already there.
+fn move_companion(
+  source: io.Folder,
+  destination: io.Folder,
+  companion: io.Entry,
+  edit made: Set<Text>,
+) {
+  claim before move_file(_, _, _) {
+    check_file_unchanged(source, companion.name, companion.stat) returned _
+  }
+
+  claim if succeeds { move_file(source, destination, companion.name) returned _ }
+
+  check_file_unchanged(source, companion.name, companion.stat)
+  folder = parent(companion.name)
+  if not folder.is_empty() and made.add(folder) { destination.make_folders(folder) }
+  move_file(source, destination, companion.name)
+}
+
+spec fn is_among(name: Str, companions: [io.Entry]) -> Bool {
+  any companion in companions { name == companion.name }
+}
+
 spec fn is_let_go(name: Str, downloads: [Download], kept: [Bool]) -> Bool {
   any file, download in downloads {
     kept.get(file) == false and (name == download.name or name == index_name(download.name))
   }
 }
 
-// Returns how many downloads it moved. The plan only holds for the files as they were read, and
-// other programs don't take our lock, so it looks at every file before and after.
+// The plan only holds for the files as they were read, and other programs don't take our lock, so
+// it looks at every file before and after.
 pub fn move_extras(
   source: io.Folder,
   destination: io.Folder,
   downloads: [Download],
   chosen: Plan,
-) -> Size {
+  companions: [io.Entry],
+) -> Moved {
   require chosen.kept.size == downloads.size
 
   // Only a download that the plan lets go is moved.
@@ -165,10 +198,32 @@ pub fn move_extras(
   }
 
   claim before io.Folder.rename_new(_, from, to, _, _) {
-    is_let_go(from, downloads, chosen.kept) and to == from
+    (is_let_go(from, downloads, chosen.kept) or is_among(from, companions)) and to == from
   }
 
-  claim before io.Folder.remove(_, name, _) { is_let_go(name, downloads, chosen.kept) }
+  claim before io.Folder.remove(_, name, _) {
+    is_let_go(name, downloads, chosen.kept) or is_among(name, companions)
+  }
+
+  // A companion is only known by its download, so an interruption mustn't leave it without one.
+  claim before move_download(_, _, _) {
+    every companion in companions { move_companion(source, destination, companion, _) returned _ }
+  }
+
+  claim if succeeds {
+    every companion in companions {
+      move_companion(source, destination, companion, _) returned _
+        and was_seen_moved(destination, companion.name, companion.stat)
+    }
+  }
+
+  // Nothing moves if a companion has changed, or its name is taken.
+  claim before move_file(_, _, _) {
+    every companion in companions {
+      check_file_unchanged(source, companion.name, companion.stat) returned _
+        and has_room(source, destination, companion.name) returned true
+    }
+  }
 
   // None of them is passed over.
   claim if succeeds {
@@ -193,7 +248,7 @@ pub fn move_extras(
   }
 
   // Every download is looked at before the first move, and every keeper after the last.
-  claim before move_download(_, _, _) {
+  claim before move_file(_, _, _) {
     every download in downloads { check_unchanged(source, download) returned _ }
   }
 
@@ -205,7 +260,7 @@ pub fn move_extras(
     }
   }
 
-  var moved = 0
+  var moved = Moved {}
   {
     for file, download in downloads {
       if chosen.kept[file] {
@@ -219,10 +274,26 @@ pub fn move_extras(
       if not chosen.kept[file] { check_room(source, destination, download) }
     }
 
+    // Their folders are those of their downloads, which were just checked.
+    for companion in companions {
+      check_file_unchanged(source, companion.name, companion.stat)
+      check_name_free(source, destination, companion.name)
+    }
+
+    var made = Set<Text>()
+    for companion in companions {
+      move_companion(source, destination, companion, edit made)
+      moved.companions += 1
+    }
+
     for file, download in downloads {
       if chosen.kept[file] { continue }
       move_download(source, destination, download)
-      moved += 1
+      moved.downloads += 1
+    }
+
+    for companion in companions {
+      check_file_arrived(destination, companion.name, companion.stat)
     }
 
     for file, download in downloads {

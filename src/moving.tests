@@ -8,24 +8,52 @@ fn put_download(name: Str) -> Download {
   found_download(name)
 }
 
-fn found_download(name: Str) -> Download {
-  stat = io.stat("in/{name}") else panic("it was just written")
-  index_stat = io.stat("in/{index_name(name)}") else panic("it was just written")
-  Download { name, stat, index_stat }
+fn stat_of(name: Str) -> io.Stat {
+  io.Folder.open_to_read("in").stat(name) else panic("it was just written")
 }
 
-test "nothing moves if a download or an index has changed since it was read" {
+fn found_download(name: Str) -> Download {
+  Download { name, stat: stat_of(name), index_stat: stat_of(index_name(name)) }
+}
+
+fn put_companion(name: Str) -> io.Entry {
+  Fs.write_file("in/{name}", "log")
+  io.Entry { name, stat: stat_of(name) }
+}
+
+test "nothing moves if a download, an index or a companion has changed since it was read" {
   downloads = [put_download("extra"), put_download("keeper")]
-  io.save("in/{each("extra", "extra.index.csv", "keeper", "keeper.index.csv")}", "newer")
+  companions = [put_companion("extra.log"), put_companion("extra.png")]
+  changed = each("extra", "extra.index.csv", "extra.png", "keeper", "keeper.index.csv")
+  io.save("in/{changed}", "newer")
 
   source = io.Folder.open_to_edit("in")
   destination = io.Folder.open_or_create("out")
-  expect move_extras(source, destination, downloads, Plan {
-    kept: [false, true],
-    surveys: [],
-  }) fails Stopped { cause: io.Error { reason: :changed, .. }, moved: 0 }
+  plan = Plan { kept: [false, true], surveys: [] }
+  expect move_extras(source, destination, downloads, plan, companions) fails Stopped {
+    cause: io.Error { reason: :changed, .. },
+    moved: Moved { downloads: 0, companions: 0 },
+  }
 
   expect destination.list_names().is_empty()
+}
+
+test "companions move with their download, even one that can't be read or has both names" {
+  extra = put_download("east/1")
+  companions = [put_companion("east/1.log"), put_companion("east/1.png")]
+  if each(true, false) {
+    file_details.chmod("in/east/1.log", 0)
+  } else {
+    io.make_folders("out/east")
+    file_details.make_hard_link("in/east/1.log", "out/east/1.log")
+  }
+
+  source = io.Folder.open_to_edit("in")
+  destination = io.Folder.open_or_create("out")
+  expect move_extras(source, destination, [extra], Plan { kept: [false], surveys: [] }, companions)
+    == Moved { downloads: 1, companions: 2 }
+  expect source.list_names("east").is_empty()
+  expect destination.list_names("east") == ["1", "1.index.csv", "1.log", "1.png"]
 }
 
 test "a change is noticed by a file's time or its identity, even if its size is the same" {
@@ -47,7 +75,8 @@ test "a keeper that has only just arrived survives a power cut after the moves" 
   source = io.Folder.open_to_edit("in")
   plan = Plan { kept: [false, true], surveys: [] }
   destination = io.Folder.open_or_create("out")
-  expect move_extras(source, destination, [extra, found_download("keeper")], plan) == 1
+  expect move_extras(source, destination, [extra, found_download("keeper")], plan, [])
+    == Moved { downloads: 1 }
 
   Disk.restart(each(0..10))
   expect not io.exists("in/extra")
