@@ -1,9 +1,10 @@
-// downprune ARCHIVE [--move-to FOLDER]
+// downprune ARCHIVE [--move-to FOLDER] [--companions]
 import cli
 import io
 import system
 import ./archive { Archive }
-import ./moving
+import ./companions
+import ./moving { Moved }
 import ./plan { Plan }
 import ./report
 import ./satellites { Satellite }
@@ -35,6 +36,7 @@ claim before io.Folder.remove(_, removed, _) {
 data Options {
   archive: cli.File,
   move_to: cli.File?,  // after the preview, move the redundant files into this folder
+  companions: Bool,  // include the files beside them that share their stems, such as logs and plots
 }
 
 Options is cli.Cli { archive as "ARCHIVE", move_to as "--move-to FOLDER" }
@@ -59,11 +61,22 @@ fn print(text: Str) {
   io.write_stdout(text) catch e { fail unfinished("the output was lost: {e.reason}") }
 }
 
-fn show_plan(folder: io.Folder, known: [Satellite]) -> (Archive, Plan) {
+// The list has the companions that would move.
+fn show_plan(
+  folder: io.Folder,
+  known: [Satellite],
+  with_companions: Bool,
+) -> (Archive, Plan, List<io.Entry>) {
   found = archive.scan(folder, known)
   chosen = plan.make(found.receptions, found.downloads.map(download => download.stat.size))
-  print(report.preview(found, chosen))
-  (found, chosen)
+  listed = if with_companions { some(companions.to_move(found, chosen)) } else { none }
+  print(report.preview(found, chosen, listed))
+  (found, chosen, listed else [])
+}
+
+fn tally(moved: Moved, with_companions: Bool) -> Text {
+  files = report.count(moved.downloads, "file")
+  if with_companions { "{files} and {report.count(moved.companions, "companion")}" } else { files }
 }
 
 fn fail_if_unchecked(found: Archive) {
@@ -72,26 +85,33 @@ fn fail_if_unchecked(found: Archive) {
   fail Failure { outcome: :some_unchecked, message }
 }
 
-fn preview(path: Path) {
+fn preview(path: Path, with_companions: Bool) {
   folder = io.Folder.open_to_read(path)
   _lock = folder.lock(shared: true)
-  (found, _) = show_plan(folder, read_satellites(folder))
+  (found, _, _) = show_plan(folder, read_satellites(folder), with_companions)
   fail_if_unchecked(found)
 }
 
-fn prune(path: Path, move_to: Path) {
-  // The plan that's carried out was made from this folder's scan, and has been shown.
-  claim before moving.move_extras(source, _, downloads, carried_out, _) {
+fn prune(path: Path, move_to: Path, with_companions: Bool) {
+  // The plan that's carried out was made from this folder's scan, and has been shown, with
+  // just the companions that move.
+  claim before moving.move_extras(source, _, downloads, carried_out, taken_along) {
     any archive.scan(scanned, _) returned contents {
       identical(scanned, source)
         and downloads == contents.downloads
         and (any plan.make(receptions, _) returned made {
           receptions == contents.receptions and identical(made, carried_out)
         })
-        and any report.preview(_, shown) returned text {
-          identical(shown, carried_out) and print(text) returned _
+        and any report.preview(_, shown, listed) returned text {
+          identical(shown, carried_out)
+            and taken_along == (listed else [])
+            and print(text) returned _
         }
     }
+  }
+
+  claim before moving.move_extras(_, _, _, _, taken_along) {
+    with_companions or taken_along.is_empty()
   }
 
   // `run` reports an io.Error as a failure to start, so none may escape once a file may have moved.
@@ -114,14 +134,16 @@ fn prune(path: Path, move_to: Path) {
     print("Finished an earlier move of {report.count(finished, "file")}.\n\n")
   }
 
-  (found, chosen) = show_plan(folder, known) catch io.Error(e) { fail unfinished(e.unquoted()) }
-  moved = moving.move_extras(folder, destination, found.downloads, chosen, []) catch e {
-    fail unfinished(
-      "stopped after moving {report.count(e.moved.downloads, "file")}: {e.cause.unquoted()}"
-    )
+  (found, chosen, listed) = show_plan(folder, known, with_companions) catch io.Error(e) {
+    fail unfinished(e.unquoted())
   }
 
-  print("\nMoved {report.count(moved.downloads, "file")}.\n")
+  moved = moving.move_extras(folder, destination, found.downloads, chosen, listed) catch e {
+    so_far = tally(e.moved, with_companions)
+    fail unfinished("stopped after moving {so_far}: {e.cause.unquoted()}")
+  }
+
+  print("\nMoved {tally(moved, with_companions)}.\n")
   fail_if_unchecked(found)
 }
 
@@ -136,7 +158,11 @@ fn run(options: Options) {
 
   path = options.archive.path()
   {
-    if options.move_to is some(folder) { prune(path, folder.path()) } else { preview(path) }
+    if options.move_to is some(folder) {
+      prune(path, folder.path(), options.companions)
+    } else {
+      preview(path, options.companions)
+    }
   } catch io.Error(e) {
     fail cannot_start(e.unquoted())
   }

@@ -525,10 +525,10 @@ fn set_mode(path: Str, mode: Int) {
   })
 }
 
-// Those files, once these downloads have been moved.
-fn after_moving(files: Map<Text, List<u8>>, downloads: [Str]) -> Map<Text, List<u8>> {
+// Those files, once these downloads or companions have been moved.
+fn after_moving(files: Map<Text, List<u8>>, moved: [Str]) -> Map<Text, List<u8>> {
   Map.of_pairs(files.map((name, contents) => {
-    is_moved = downloads.any(download => name.trim_suffix(".index.csv") == "in/{download}")
+    is_moved = moved.any(file => name.trim_suffix(".index.csv") == "in/{file}")
     (if is_moved { "out/{name.trim_prefix("in/")}" } else { name }, contents)
   }))
 }
@@ -868,5 +868,158 @@ test "after a kill, a power cut or a failing disk, nothing is lost and a second 
 
     expect run_command(prune_command).exit_code == 0
     expect all_files() == after
+  })
+}
+
+const companions_command = "in --move-to out --companions"
+
+// Writes a download of 4-byte frames, each heard in the second that its counter gives.
+fn write_counted(name: Str, counters: [Int]) {
+  write_heard(name, counters.map(counter => (counter, counter)))
+}
+
+fn write_logged_passes() {
+  write_counted("kiruna/pass7.raw", [0, 1, 2])
+  write_counted("troll/pass7.raw", [1, 2])
+  write_file("in/kiruna/pass7.log", "locked\n")
+  write_file("in/troll/pass7.log", "no lock\n")
+  write_file("in/troll/pass7.raw.sha256", "{"0".repeat(64)}\n")
+  write_file("in/troll/pass70.log", "later\n")
+}
+
+const logged_preview = """
+  Keep: 1 file, 12 bytes
+    kiruna/pass7.raw: needed for 3 frames
+  Redundant: 1 file, 8 bytes
+    troll/pass7.raw
+  Companions: 2 files, 73 bytes
+    troll/pass7.log
+    troll/pass7.raw.sha256
+  Left alone: 2 files
+    kiruna/pass7.log: it has no index
+    troll/pass70.log: it has no index
+
+  AURORA: 3 distinct good frames
+    run 1: 3 frames, counter 0 to 2 with 0 wraps, from 1970-01-01T00:00:00.000Z to 1970-01-01T00:00:02.000Z
+
+  """
+
+test "the preview lists a redundant download's companions, and a prune moves them" with scenarios {
+  with_archive(() => {
+    write_logged_passes()
+    before = all_files()
+    expect run_command("in --companions") == CommandResult { stdout: logged_preview }
+    expect all_files() == before
+
+    expect run_command(companions_command)
+      == CommandResult { stdout: "{logged_preview}\nMoved 1 file and 2 companions.\n" }
+    after = after_moving(before, ["troll/pass7.raw", "troll/pass7.log", "troll/pass7.raw.sha256"])
+    expect all_files() == after
+
+    again = run_command(companions_command).stdout
+    expect again.contains("0 bytes\nCompanions: 0 files, 0 bytes\nLeft alone: 2 files\n")
+    expect again.ends_with("\n\nMoved 0 files and 0 companions.\n") and all_files() == after
+  })
+}
+
+test "without the option, companions are left alone" with scenarios {
+  with_archive(() => {
+    write_logged_passes()
+    before = all_files()
+    result = run_command(prune_command)
+    expect result.stdout.contains("8 bytes\n  troll/pass7.raw\nLeft alone: 4 files\n")
+    expect result.exit_code == 0 and result.stdout.ends_with("\n\nMoved 1 file.\n")
+    expect all_files() == after_moving(before, ["troll/pass7.raw"])
+  })
+}
+
+test "a stem ends at the last dot of a download's own name, unless that comes first"
+    with scenarios {
+  with_archive(() => {
+    write_counted("a.raw", [0, 1, 2, 3])
+    write_counted(".spare", [3])
+    write_counted("2027.007.raw", [0, 1])
+    write_counted("v1.2/pass", [2])
+    for name in [".notes", ".spare.log", "2027.007", "2027.007.snr.txt", "2027.log", "v1.log"] {
+      write_file("in/{name}", "text")
+    }
+
+    for name in ["PASS.txt", "pass.log", "pass.plots/snr.txt"] { write_file("in/v1.2/{name}", "") }
+    result = run_command(companions_command)
+    expect result.stdout.contains("""
+        v1.2/pass
+      Companions: 3 files, 8 bytes
+        .spare.log
+        2027.007.snr.txt
+        v1.2/pass.log
+      Left alone: 6 files
+      """)
+    expect result.exit_code == 0 and result.stdout.ends_with("\nMoved 3 files and 3 companions.\n")
+  })
+}
+
+test "nothing moves if a companion's name is taken" with scenarios {
+  with_archive(() => {
+    write_logged_passes()
+    taken = each("out/troll/pass7.log", "out/troll/pass7.raw.sha256")
+    write_file("{taken}{each("", "/inside")}", "older\n")
+    before = all_files()
+    result = run_command(companions_command)
+    expect result.exit_code == 3 and result.stdout == logged_preview and all_files() == before
+    expect result.stderr.starts_with(
+      "downprune: stopped after moving 0 files and 0 companions: {taken}: "
+    )
+  })
+}
+
+test "nor does a companion move if there's no room for its download" with scenarios {
+  with_archive(() => {
+    write_logged_passes()
+    write_file("out/troll{each("", "/pass7.raw", "/pass7.raw.index.csv")}", "precious")
+    before = all_files()
+    expect run_command(companions_command).exit_code == 3 and all_files() == before
+  })
+}
+
+test "companions have no say in the choice, and an unchecked download keeps its own"
+    with scenarios {
+  with_archive(() => {
+    write_counted("a.raw", [0, 1])
+    write_indexed("b.raw", "f000f001f002", [good_row(0, 0), good_row(1, 4), ",,,damaged,8,4"])
+    write_indexed("c.raw", "f000f001", [good_row(1, 4)])
+    write_file("in/a.log", "a long log, which outweighs the other download\n")
+    write_file("in/b.log", "b")
+    write_file("in/c.log", "c\n")
+    before = all_files()
+    result = run_command(companions_command)
+    expect result.stdout.starts_with("""
+      Keep: 1 file, 8 bytes
+        a.raw: needed for 2 frames
+      Redundant: 1 file, 12 bytes
+        b.raw
+      Companions: 1 file, 1 byte
+        b.log
+      Left alone: 3 files
+        c.raw: its index is unsound: it leaves out 4 bytes at offset 0
+        a.log: it has no index
+        c.log: it has no index
+      """)
+    expect result.exit_code == 1 and result.stdout.ends_with("\nMoved 1 file and 1 companion.\n")
+    expect all_files() == after_moving(before, ["b.raw", "b.log"])
+  })
+}
+
+test "a keeper, an unchecked download and satellites.csv stay, though their names fit"
+    with scenarios {
+  with_archive(() => {
+    for name in ["satellites.raw", "satellites.bin"] { write_counted(name, [0]) }
+    write_counted("satellites.full.raw", [0, 1])
+    write_indexed("satellites.cut.raw", "f000f001", [good_row(1, 4)])
+    for name in ["log", "full.log", "cut.log"] { write_file("in/satellites.{name}", name) }
+    before = all_files()
+    result = run_command(companions_command)
+    expect result.exit_code == 1 and result.stdout.ends_with("\nMoved 2 files and 1 companion.\n")
+    expect all_files()
+      == after_moving(before, ["satellites.raw", "satellites.bin", "satellites.log"])
   })
 }

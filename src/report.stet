@@ -1,4 +1,5 @@
 // Words a plan for the operator.
+import io
 import printf
 import time
 import ./archive { Archive }
@@ -74,11 +75,19 @@ fn Page.add_downloads(edit self, found: Archive, chosen: Plan) {
   }
 }
 
-fn Page.add_left_alone(edit self, found: Archive) {
-  total = found.problems.size + found.unindexed.size
+fn Page.add_companions(edit self, companions: [io.Entry]) {
+  bytes = companions.sum(file => i128(file.stat.size))
+  @line("Companions: {count(companions.size, "file")}, {count(bytes, "byte")}")
+  for file in companions { @line("  {file.name}") }
+}
+
+fn Page.add_left_alone(edit self, found: Archive, companions: [io.Entry]) {
+  leaving = Set.of(companions.map(file => file.name))
+  unindexed = found.unindexed.filter(file => not leaving.has(file.name))
+  total = found.problems.size + unindexed.size
   if total > 0 { @line("Left alone: {count(total, "file")}") }
   for problem in found.problems { @line("  {problem.name}: {problem.reason}") }
-  for file in found.unindexed { @line("  {file.name}: it has no index") }
+  for file in unindexed { @line("  {file.name}: it has no index") }
 }
 
 fn between(from: Moment, to: Moment) -> Text { "between {time.format(from)} and {time.format(to)}" }
@@ -125,10 +134,12 @@ fn Page.add_doubts(edit self, found: Archive, survey: Survey) {
   }
 }
 
-pub fn preview(found: Archive, chosen: Plan) -> Text {
+// `companions` has those that would move, or is none if they weren't asked for.
+pub fn preview(found: Archive, chosen: Plan, companions: List<io.Entry>?) -> Text {
   var page = Page {}
   page.add_downloads(found, chosen)
-  page.add_left_alone(found)
+  if companions is some(listed) { page.add_companions(listed) }
+  page.add_left_alone(found, companions else [])
   for survey in chosen.surveys {
     page.line("")
     page.line("{survey.satellite.name}: {count(survey.frames.size, "distinct good frame")}")
