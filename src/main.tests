@@ -1023,3 +1023,105 @@ test "a keeper, an unchecked download and satellites.csv stay, though their name
       == after_moving(before, ["satellites.raw", "satellites.bin", "satellites.log"])
   })
 }
+
+// Returns the downloads and companions that a prune should move. Two downloads share east/1.log.
+fn write_shared_companions() -> List<Str> {
+  write_download("keeper.raw", 0, 0, "ab")
+  downloads: List<Str> = ["east/1.bin", "east/1.raw", "west/2"]
+  logs: List<Str> = ["east/1.log", "west/2.a", "west/2.z"]
+  for name in downloads { write_download(name, 0, 0, "a") }
+  for name in logs + ["keeper.log"] { write_file("in/{name}", name) }
+  downloads + logs
+}
+
+test "after a kill, a power cut or a failing disk, a second run leaves no companion behind"
+    with scenarios {
+  with_archive(() => {
+    extras = write_shared_companions()
+    after = after_moving(all_files(), extras)
+    simulate(() => { _ = run_command(companions_command) })
+    expect run_command(companions_command).exit_code == 0
+    expect all_files() == after
+  })
+}
+
+// At first c and d are kept. Once a has gone, b and d are, which are just as small.
+test "nor does one that breaks a tie another way" with scenarios {
+  with_archive(() => {
+    passes = [("a", [1, 3, 4]), ("b", [1, 2, 4]), ("c", [0, 1, 4]), ("d", [0, 2, 3])]
+    for (name, counters) in passes {
+      write_counted(name, counters)
+      write_file("in/{name}.log", name)
+    }
+
+    expect run_command("in --companions").stdout.contains("2 bytes\n  a.log\n  b.log\n")
+
+    // A download that the disk fails to read changes the choice, so this goes by what was shown.
+    var shown = ""
+    simulate(() => { shown = run_command(companions_command).stdout })
+    halfway = all_files()
+    has_download_gone = passes.any(((name, _)) => halfway.has("out/{name}"))
+    expect run_command(companions_command).exit_code == 0
+    for (name, _) in passes {
+      was_listed = shown.contains("  {name}.log\n")
+      went_first = halfway.has("out/{name}.log")
+      if went_first or has_download_gone { expect went_first == was_listed }
+      has_moved = went_first or read_file("in/{name}") is none
+      (place, other) = if has_moved { ("out", "in") } else { ("in", "out") }
+      expect read_file("{place}/{name}.log") == name and read_file("{other}/{name}.log") is none
+    }
+  })
+}
+
+test "a companion that can't be moved stops the prune before any download goes" with scenarios {
+  with_archive(() => {
+    extras = write_shared_companions()
+    before = all_files()
+    set_mode("in/west", 0o555)
+    result = run_command(companions_command)
+    expect result.stderr.starts_with("downprune: stopped after moving 0 files and 1 companion: ")
+    expect result.exit_code == 3 and all_files() == after_moving(before, ["east/1.log"])
+
+    set_mode("in/west", 0o755)
+    expect run_command(companions_command).stdout.ends_with("\nMoved 3 files and 2 companions.\n")
+    expect all_files() == after_moving(before, extras)
+  })
+}
+
+test "a prune only finishes with the companions that it listed, whenever others are written"
+    with scenarios {
+  with_archive(() => {
+    write_download("keeper", 0, 0, "ab")
+    write_download("spare", 0, 0, "a")
+    write_file("in/spare.log", "old")
+    late = each("spare.log", "spare.png")
+    operation = each(1..=120)
+    (result, was_written) = sim.pause_at_file_operation(
+      operation,
+      1m,
+      () => run_command(companions_command),
+      _ => {
+        write_file("in/{late}", "newer")
+        true
+      },
+    )
+
+    if operation == 120 { expect was_written is none }  // So no operation was left out.
+    if result.exit_code == 0 {
+      moved = ["spare.log", "spare.png"].filter_map(name => read_file("out/{name}"))
+      files = moved.size.with_noun("file", "files")
+      expect result.stdout.contains("Companions: {files}, {moved.sum(text => text.size)} bytes\n")
+    } else {
+      expect late == "spare.log"
+        and result.exit_code == 3
+        and result.stderr.contains("/spare.log: ")
+    }
+  })
+}
+
+test "two prunes at once don't part a download from its companions" with scenarios {
+  with_archive(() => {
+    write_logged_passes()
+    check_concurrent(companions_command, "in --companions{each("", " --move-to elsewhere")}")
+  })
+}
