@@ -137,8 +137,21 @@ pub fn can_be_download(name: Str) -> Bool {
   name != satellites_name and not name.ends_with(index_suffix)
 }
 
+// It isn't one of the downloads, an index or satellites.csv.
+pub spec fn is_other_file(name: Str, downloads: [Download]) -> Bool {
+  name != satellites_name
+    and not name.ends_with(index_suffix)
+    and every download in downloads { name != download.name }
+}
+
 // Pairs each download with its index, and notes the files that don't pair up.
 fn Archive.find_downloads(edit self, folder: io.Folder) -> List<Download> {
+  claim if succeeds {
+    every file in @unindexed {
+      (old @unindexed).has(file) or is_other_file(file.name, result)
+    }
+  }
+
   entries = folder.walk(
     "",
     _ => true,
@@ -171,6 +184,10 @@ fn Archive.find_downloads(edit self, folder: io.Folder) -> List<Download> {
 }
 
 pub fn scan(folder: io.Folder, known: [Satellite]) -> Archive {
+  claim if succeeds {
+    every file in result.unindexed { is_other_file(file.name, result.downloads) }
+  }
+
   var archive = Archive { receptions: known.map(satellite => Reception { satellite }) }
   downloads = archive.find_downloads(folder)
   cores.fold(

@@ -3,6 +3,33 @@ import io
 import ./archive { Archive }
 import ./plan { Plan }
 
+// The download's path is cut here to give its stem: at the last dot after its own name's first
+// character, or else at its end.
+spec fn is_stem_end(end: Int, download: [u8]) -> Bool {
+  if end == download.size {
+    every at in 0..download.size { not is_last_dot(at, download) }
+  } else {
+    is_last_dot(end, download)
+  }
+}
+
+spec fn is_last_dot(at: Int, path: [u8]) -> Bool {
+  0 < at < path.size
+    and path[at] == '.'
+    and path[at - 1] != '/'
+    and every later in at + 1..path.size { path[later] != '.' and path[later] != '/' }
+}
+
+// The path is `start` and a dot, and then goes into no further folder.
+spec fn goes_on_from(path: [u8], start: [u8]) -> Bool {
+  start.size < path.size
+    and path[..start.size] == start
+    and path[start.size] == '.'
+    and every at in start.size..path.size { path[at] != '/' }
+}
+
+spec fn belongs_to(path: [u8], download: [u8]) -> Bool { goes_on_from(path, stem(download)) }
+
 // Where the file's own name begins, after its folders.
 fn name_start(path: [u8]) -> Size {
   if path.find_last('/') is some(slash) { slash + 1 } else { 0 }
@@ -10,6 +37,8 @@ fn name_start(path: [u8]) -> Size {
 
 // The folders stay in front, so that like names in different folders have different stems.
 fn stem(download: [u8]) -> [u8] {
+  claim is_stem_end(result.size, download) and result == download[..result.size]
+
   if download.find_last('.') is some(dot) and dot > name_start(download) {
     download[..dot]
   } else {
@@ -18,12 +47,19 @@ fn stem(download: [u8]) -> [u8] {
 }
 
 fn stems_of(downloads: [Text]) -> Set<List<u8>> {
+  claim every download in downloads { result.has(stem(download)) }
+  claim every start in result {
+    any download in downloads { start == stem(download) }
+  }
+
   var stems = Set<List<u8>>()
   for download in downloads { stems.add(stem(download)) }
   stems
 }
 
 fn has_stem_in(path: [u8], stems: Set<List<u8>>) -> Bool {
+  claim result == any start in stems { goes_on_from(path, start) }
+
   for at in name_start(path)..path.size {
     if path[at] == '.' and stems.has(path[..at]) { return true }
   }
@@ -32,6 +68,14 @@ fn has_stem_in(path: [u8], stems: Set<List<u8>>) -> Bool {
 }
 
 fn choose(files: [io.Entry], redundant: [Text], staying: [Text]) -> List<io.Entry> {
+  claim every file in result { files.has(file) }
+  claim every file in files {
+    result.has(file)
+      == (file.stat.kind is :file
+        and (any download in redundant { belongs_to(file.name, download) })
+        and every download in staying { not belongs_to(file.name, download) })
+  }
+
   going = stems_of(redundant)
   held = stems_of(staying)
   files.filter(file => {
@@ -39,19 +83,58 @@ fn choose(files: [io.Entry], redundant: [Text], staying: [Text]) -> List<io.Entr
   })
 }
 
+fn names_where(found: Archive, chosen: Plan, kept: Bool) -> List<Text> {
+  require chosen.kept.size == found.downloads.size
+
+  claim every file, download in found.downloads {
+    if chosen.kept[file] == kept { result.has(download.name) }
+  }
+
+  claim every name in result {
+    any file, download in found.downloads { chosen.kept[file] == kept and name == download.name }
+  }
+
+  chosen.files_where(kept).map(file => found.downloads[file].name)
+}
+
+fn unchecked_names(found: Archive) -> List<Text> {
+  claim every problem in found.problems {
+    if problem.is_download { result.has(problem.name) }
+  }
+
+  claim every name in result {
+    any problem in found.problems { problem.is_download and name == problem.name }
+  }
+
+  found.problems.filter(problem => problem.is_download).map(problem => problem.name)
+}
+
+spec fn has_redundant_download(path: Str, found: Archive, kept: [Bool]) -> Bool {
+  any file, download in found.downloads {
+    kept.get(file) == false and belongs_to(path, download.name)
+  }
+}
+
+spec fn has_staying_download(path: Str, found: Archive, kept: [Bool]) -> Bool {
+  (any file, download in found.downloads {
+    kept.get(file) == true and belongs_to(path, download.name)
+  }) or any problem in found.problems { problem.is_download and belongs_to(path, problem.name) }
+}
+
 // The companions whose downloads are all redundant, in order of their paths. Only a file with no
 // index can be one, which rules out downloads, indexes and satellites.csv.
 pub fn to_move(found: Archive, chosen: Plan) -> List<io.Entry> {
   require chosen.kept.size == found.downloads.size
 
-  var redundant = List<Text>(), staying = List<Text>()
-  for file, download in found.downloads {
-    if chosen.kept[file] { staying.push(download.name) } else { redundant.push(download.name) }
+  claim every file in result { found.unindexed.has(file) }
+  claim every file in found.unindexed {
+    result.has(file)
+      == (file.stat.kind is :file
+        and has_redundant_download(file.name, found, chosen.kept)
+        and not has_staying_download(file.name, found, chosen.kept))
   }
 
-  for problem in found.problems {
-    if problem.is_download { staying.push(problem.name) }
-  }
-
+  redundant = names_where(found, chosen, kept: false)
+  staying = names_where(found, chosen, kept: true) + unchecked_names(found)
   choose(found.unindexed, redundant, staying)
 }

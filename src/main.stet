@@ -114,6 +114,11 @@ fn prune(path: Path, move_to: Path, with_companions: Bool) {
     with_companions or taken_along.is_empty()
   }
 
+  // Whatever the files are called, no keeper, index or satellites.csv leaves as a companion.
+  claim before moving.move_extras(_, _, downloads, _, taken_along) {
+    every file in taken_along { archive.is_other_file(file.name, downloads) }
+  }
+
   // `run` reports an io.Error as a failure to start, so none may escape once a file may have moved.
   claim if fails io.Error(_) { moving.move_file never called }
 

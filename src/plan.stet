@@ -14,6 +14,12 @@ pub data Plan { kept: List<Bool>, surveys: List<Survey> }
 
 // The downloads that stay, or the ones that don't.
 pub fn Plan.files_where(self, kept: Bool) -> List<Size> {
+  claim every file, stays in @kept {
+    if stays == kept { result.has(file) }
+  }
+
+  claim every file in result { @kept.get(file) == kept }
+
   var files = List<Size>()
   for file, stays in @kept {
     if stays == kept { files.push(file) }
