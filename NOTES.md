@@ -2,6 +2,7 @@
 
 ## Open questions about the spec
 - **Can a download, an index or satellites.csv be a companion?** It's taken that none can, though its name may fit, as `pass7.bin` fits `pass7.raw`. Moving a keeper, a file that can't be checked or the index of either would break rules 1, 3, 6 and 8, and without satellites.csv the command can't be run again. A redundant download whose name fits is listed, counted and moved as a download.
+- **Should a second run bring companions back?** It's taken not to. If two sets tie in both files and bytes, the run after an interruption may keep a download that the first called redundant. Its companions are then already in the destination, and stay there. Avoiding that would take a saved plan, or a change to how ties are broken.
 
 ## Rules that must always hold
 1. Every good frame that I had before pruning is still in my archive afterward.

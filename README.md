@@ -36,6 +36,27 @@ The folder has to be outside the archive, and on the same disk. If a move is int
 | 2 | It couldn't start, as when the arguments or satellites.csv are wrong. |
 | 3 | It stopped early, because a file changed or couldn't be moved, or the output was lost. If a file changed, in either folder, look into that before you delete what was moved. |
 
+## Companions
+Stations leave other files beside a download, such as a pass log, a checksum or a plot. With `--companions`, the preview lists those of the redundant downloads, and `--move-to` moves them too, each to the same path under that folder:
+
+    $ tmp/main archive --move-to extras --companions
+    ...
+    Redundant: 1 file, 8 bytes
+      troll/pass7.raw
+    Companions: 2 files, 73 bytes
+      troll/pass7.log
+      troll/pass7.raw.sha256
+    ...
+    Moved 1 file and 2 companions.
+
+A download's *stem* is its own name, without folders, up to its last dot. With no dot after the first character, it's the whole name. Its *companions* are the files in its folder whose names begin with that stem and a dot. So `pass7.raw` has `pass7.log` and `pass7.raw.sha256`, but not `pass70.log`, `pass7` or `PASS7.log`.
+
+- Folders, symbolic links, other downloads, indexes and the archive's `satellites.csv` are never companions.
+- A companion of several downloads only moves if they're all redundant. One that stays is listed under "Left alone".
+- Companions have no say in which downloads are chosen.
+- If a companion's name is taken in the destination, nothing moves, and the exit code is 3.
+- Companions move before the downloads, so running an interrupted command again leaves none behind.
+
 ## The archive
 At its top, `satellites.csv` describes each frame counter. If a satellite has several, as with virtual channels, give each its own name.
 
@@ -84,6 +105,9 @@ Time no longer tells how many laps went by. Where there was time for another lap
 - Another run can still hide a gap that no download spans, and a restart that happens to fit the old count shows as a gap.
 - At a varying pace, a restart that the counter could have reached by counting on isn't seen, and may show as a gap.
 - At a varying pace, a stray frame or a wrong clock can show a false gap or hide a real one, where frames happen to fit it.
+- `--companions` doesn't collect files whose download an earlier prune has already moved.
+- A download with no index looks like any other file, so it moves as a companion if its name fits.
+- If two sets tie in both files and bytes, the run after an interruption may choose the other one, and so keep a download whose companions have already moved.
 - Nothing else should write to the archive during a prune, and no folder should be mounted twice inside it.
 
 ## What's proved, and what's only tested
@@ -106,13 +130,18 @@ Proved of a varying satellite that keeps to its interval and tolerance, with no 
 - Slowing or pausing never makes an unclear restart, if each index lists its frames once, in the order that they were sent.
 - Given two of its frames in the order that they were sent, any that were missed between them make a gap or a possible gap. Its count is never too high, and is exact unless it's marked "at least". Putting the frames in that order, in one run, is only tested.
 
+Proved of companions, for any files that were found:
+- Those chosen to move are just the regular files with no index that are named after a redundant download in their folder, and after none that's kept or can't be checked.
+- None is a keeper, a redundant download, an index or satellites.csv. Without `--companions`, there are none.
+
 Proved of the moves:
 - A preview makes, moves and removes nothing.
-- The plan that's carried out was made from the scan of that archive, and its preview has been printed.
-- The mover only renames or removes the downloads that the plan doesn't keep, and their indexes. Finishing an interrupted move only touches indexes whose download was found to be gone from the archive.
+- The plan that's carried out was made from the scan of that archive, and its preview has been printed. The companions to move are those that the preview was made from.
+- The mover only renames or removes the downloads that the plan doesn't keep, their indexes, and those companions. Finishing an interrupted move only touches indexes whose download was found to be gone from the archive.
 - Each download and index is checked for a change before the first move, a redundant one again as its turn comes, and every keeper once all the moves have succeeded. The check compares size, modification time and inode, so it misses a change that keeps all three.
+- Each companion is checked for a change, and for room in the destination, before the plan's first move. All of them have moved before any download does.
 - Every keeper and its index have been synced before any download is moved.
-- If the moves end without an error, each redundant download and its index have been seen in the destination, with the size and modification time that the plan was made from.
+- If the moves end without an error, each redundant download, its index and each of those companions have been seen in the destination, with the size and modification time that the plan was made from.
 - No file is written to, and every move uses the call that refuses a name that's taken.
 - A name is only removed from the archive, and only after the disk has shown that very file in a different folder of the destination, and that folder has been synced. An interrupted move can leave a file with both names.
 
@@ -121,7 +150,8 @@ Only tested:
 - The whole command, against made-up stations that know what was sent, and many quick restarts, against a simulated satellite whose frames all have the same bytes.
 - That the set is the smallest possible, which is compared with trying every set. If more than 10 files that it has to choose among overlap at once, it may settle for a larger one.
 - The runs, the gaps and the preview's words. Joining, and a varying satellite's runs, are compared with slow models, and the gaps with what was really sent, among stray frames.
+- That a download that can't be checked is never itself taken for a companion, that the preview lists the companions in order, and that a second run moves any that are left. Which ones move is also compared with a slow model.
 - Which indexes an interrupted move left behind, and that those arrive in the destination.
 - Kills, power cuts, failing disks, two commands at once, and files that change meanwhile.
 
-It reads every good frame whole, and needs about 160 bytes of memory for each copy. 12 million small frames took 10 seconds and 1.8 GB on four cores. A varying pace takes about as long, or up to half as long again if rough times put most frames far out of order. A download full of stray frames can take much longer: a million garbled counters took 17 seconds, and 200,000 strays that each counted up too fast took nearly two minutes.
+It reads every good frame whole, and needs about 160 bytes of memory for each copy. 12 million small frames took 10 seconds and 1.8 GB on four cores. A varying pace takes about as long, or up to half as long again if rough times put most frames far out of order. A download full of stray frames can take much longer: a million garbled counters took 17 seconds, and 200,000 strays that each counted up too fast took nearly two minutes. Each move is synced, so moving 20,000 downloads and 60,000 companions took 72 seconds.
