@@ -99,6 +99,9 @@ fn prune(path: Path, move_to: Path, with_companions: Bool) {
     any archive.scan(scanned, _) returned contents {
       identical(scanned, source)
         and downloads == contents.downloads
+        and (not with_companions or any companions.to_move(among, planned) returned found {
+          identical(among, contents) and identical(planned, carried_out) and found == taken_along
+        })
         and (any plan.make(receptions, _) returned made {
           receptions == contents.receptions and identical(made, carried_out)
         })
