@@ -111,9 +111,11 @@ Time no longer tells how many laps went by. Where there was time for another lap
 - Nothing else should write to the archive during a prune, and no folder should be mounted twice inside it.
 
 ## What's proved, and what's only tested
+The proofs only know of the good frames that the indexes list. They don't protect a frame whose row was lost, or a download with no index that moves as a companion. See "Limits" above.
+
 Proved of the reading:
 - A download's frames are all those that were parsed from its own index, and each lies inside the download.
-- A download is only used if the rows that were parsed leave no room for another frame as long as its shortest good one. With no good frame, they have to list every byte.
+- A download is only used if its unlisted bytes leave no room for a frame as long as its shortest good one. With no good frame, every byte has to be listed.
 - Each frame's SHA-256 is of all of its bytes and no others, if the download doesn't change while it's read.
 - Each frame is credited to its own file, and to the satellite that it was parsed as. A download that was found to be unusable adds no frames, and isn't one of those that the plan decides on.
 
@@ -121,36 +123,37 @@ Proved of the plan, for any frames that were read:
 - Every good frame has a copy with the same SHA-256 in a file that's kept.
 - If two copies have different SHA-256s, both files are kept.
 - If a frame could be a copy of either of two rows in one index, its file is kept.
-- Every file with a frame near an unclear restart, as NOTES.md defines that, is kept. Just those times and files are found.
+- Every file with a frame near an unclear restart is kept. An *unclear restart* is two rows of one index that may be from different runs or laps, and are too close to tell apart. NOTES.md has the exact rule. *Near* means within three tolerances of either row, or at any time between them, however long that is.
 - Every keeper has a frame that's in no other keeper, is in a disagreement, or is near an unclear restart.
-- If two good rows that follow each other in an index show a restart, and a frame from the run before it could pass for one from the run after, both count as near an unclear restart. That assumes that each frame's time agrees with its run's row to within the tolerance, or at a varying pace, that there was time to count from one to the other. The limits above and NOTES.md say which restarts can't be seen.
+- Say that the counter jumps between two consecutive good rows of an index, because of a restart. If a frame from before it could pass for one from after it, both of their files are kept. That assumes that the satellite kept to its interval and tolerance on each side. A restart that no index shows in this way isn't covered.
 - From one frame to another, a steady satellite's counter is unwrapped by the number of laps that best fits their times.
 
 Proved of a varying satellite that keeps to its interval and tolerance, with no restart or stray frame:
 - Slowing or pausing never makes an unclear restart, if each index lists its frames once, in the order that they were sent.
 - Given two of its frames in the order that they were sent, any that were missed between them make a gap or a possible gap. Its count is never too high, and is exact unless it's marked "at least". Putting the frames in that order, in one run, is only tested.
 
-Proved of companions, for any files that were found:
-- Those chosen to move are just the regular files with no index that are named after a redundant download in their folder, and after none that's kept or can't be checked.
-- None is a keeper, a redundant download, an index or satellites.csv. Without `--companions`, there are none.
+Proved of companions, given the list of files with no index. Making that list is only tested:
+- A file on that list is chosen to move just when it's a regular file, is named after a redundant download in its folder, and isn't named after one that's kept or can't be checked.
+- No chosen file is a keeper, a redundant download, an index or satellites.csv. Without `--companions`, no companion moves.
 
 Proved of the moves:
 - A preview makes, moves and removes nothing.
 - The plan that's carried out was made from the scan of that archive, and its preview has been printed. The companions to move are those that the preview was made from.
 - The mover only renames or removes the downloads that the plan doesn't keep, their indexes, and those companions. Finishing an interrupted move only touches indexes whose download was found to be gone from the archive.
-- Each download and index is checked for a change before the first move, a redundant one again as its turn comes, and every keeper once all the moves have succeeded. The check compares size, modification time and inode, so it misses a change that keeps all three.
-- Each companion is checked for a change, and for room in the destination, before the plan's first move. All of them have moved before any download does.
+- Keepers, redundant downloads, their indexes and those companions are all checked for a change before the plan's first move. Each one that moves is checked again as its turn comes, and every keeper once all the moves have succeeded. The check compares size, modification time and inode, so it misses a change that keeps all three.
+- No download's move begins until every companion's move has ended without an error.
 - Every keeper and its index have been synced before any download is moved.
-- If the moves end without an error, each redundant download, its index and each of those companions have been seen in the destination, with the size and modification time that the plan was made from.
+- That the files arrive is checked on every prune. The moves only end without an error if each redundant download, its index and each of those companions have been seen in the destination, with the size and modification time that the plan was made from.
 - No file is written to, and every move uses the call that refuses a name that's taken.
-- A name is only removed from the archive, and only after the disk has shown that very file in a different folder of the destination, and that folder has been synced. An interrupted move can leave a file with both names.
+- Nothing is removed from the destination. An interrupted move can leave one file with a name in both folders. Only then is a name removed from the archive, once the disk has shown that it's the same file, and its folder in the destination has been synced.
 
 Only tested:
 - Finding the downloads, gathering their readings, and parsing satellites.csv and the indexes. That includes which damaged rows are believed, noticing an index that was cut short, and the other reasons that a file can't be checked.
 - The whole command, against made-up stations that know what was sent, and many quick restarts, against a simulated satellite whose frames all have the same bytes.
 - That the set is the smallest possible, which is compared with trying every set. If more than 10 files that it has to choose among overlap at once, it may settle for a larger one.
-- The runs, the gaps and the preview's words. Joining, and a varying satellite's runs, are compared with slow models, and the gaps with what was really sent, among stray frames.
+- The runs, the gaps and the preview's words. Joining, and a varying satellite's runs, are compared with slow models, and the gaps with what was really sent, among stray frames. REVIEWS.md has a case in which a wrong clock hides a gap.
 - That a download that can't be checked is never itself taken for a companion, that the preview lists the companions in order, and that a second run moves any that are left. Which ones move is also compared with a slow model.
+- That nothing moves if a name in the destination is taken, that a destination inside the archive is refused, and the exit codes.
 - Which indexes an interrupted move left behind, and that those arrive in the destination.
 - Kills, power cuts, failing disks, two commands at once, and files that change meanwhile.
 
