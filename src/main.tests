@@ -1125,3 +1125,26 @@ test "two prunes at once don't part a download from its companions" with scenari
     check_concurrent(companions_command, "in --companions{each("", " --move-to elsewhere")}")
   })
 }
+
+test "a download that has no index yet doesn't leave as a companion" with scenarios {
+  with_archive(() => {
+    write_counted("kiruna/k.bin", [0, 1, 2])
+    write_counted("troll/p.raw", [0, 1])
+    write_file("in/troll/p.part2.raw", "f007f008")
+    write_file("in/troll/p.bin", "f009")
+    write_file("in/troll/p.log", "locked\n")
+    write_file("in/troll/p.raw.md5", "00\n")
+    before = all_files()
+    result = run_command(companions_command)
+    expect result.stdout.contains("""
+      Companions: 2 files, 10 bytes
+        troll/p.log
+        troll/p.raw.md5
+      Left alone: 2 files
+        troll/p.bin: it has no index
+        troll/p.part2.raw: it has no index
+      """)
+    expect result.exit_code == 0 and result.stdout.ends_with("\nMoved 1 file and 2 companions.\n")
+    expect all_files() == after_moving(before, ["troll/p.raw", "troll/p.log", "troll/p.raw.md5"])
+  })
+}
