@@ -46,6 +46,8 @@ fn stem(download: [u8]) -> [u8] {
   }
 }
 
+fn ending(path: [u8]) -> [u8] { path[stem(path).size..] }
+
 fn stems_of(downloads: [Text]) -> Set<List<u8>> {
   claim every download in downloads { result.has(stem(download)) }
   claim every start in result {
@@ -121,6 +123,14 @@ spec fn has_staying_download(path: Str, found: Archive, kept: [Bool]) -> Bool {
   }) or any problem in found.problems { problem.is_download and belongs_to(path, problem.name) }
 }
 
+// It may be a download whose index hasn't come yet.
+pub spec fn has_download_ending(path: Str, found: Archive) -> Bool {
+  (any download in found.downloads { ending(path) == ending(download.name) })
+    or any problem in found.problems {
+      problem.is_download and ending(path) == ending(problem.name)
+    }
+}
+
 // The companions whose downloads are all redundant, in order of their paths. Only a file with no
 // index can be one, which rules out downloads, indexes and satellites.csv.
 pub fn to_move(found: Archive, chosen: Plan) -> List<io.Entry> {
@@ -130,6 +140,7 @@ pub fn to_move(found: Archive, chosen: Plan) -> List<io.Entry> {
   claim every file in found.unindexed {
     result.has(file)
       == (file.stat.kind is :file
+        and not has_download_ending(file.name, found)
         and has_redundant_download(file.name, found, chosen.kept)
         and not has_staying_download(file.name, found, chosen.kept))
   }

@@ -122,6 +122,13 @@ fn prune(path: Path, move_to: Path, with_companions: Bool) {
     every file in taken_along { archive.is_other_file(file.name, downloads) }
   }
 
+  // Nor does a file with the ending of any download that was found.
+  claim before moving.move_extras(_, _, _, _, taken_along) {
+    any archive.scan(_, _) returned contents {
+      every file in taken_along { not companions.has_download_ending(file.name, contents) }
+    }
+  }
+
   // `run` reports an io.Error as a failure to start, so none may escape once a file may have moved.
   claim if fails io.Error(_) { moving.move_file never called }
 
