@@ -1,8 +1,7 @@
 # Notes
 
 ## Open questions about the spec
-- **Can a download, an index or satellites.csv be a companion?** It's taken that none can, though its name may fit, as `pass7.bin` fits `pass7.raw`. Moving a keeper, a file that can't be checked or the index of either would break rules 1, 3, 6 and 8, and without satellites.csv the command can't be run again. A redundant download whose name fits is listed, counted and moved as a download.
-- **Should a second run bring companions back?** It's taken not to. If two sets tie in both files and bytes, the run after an interruption may keep a download that the first called redundant. Its companions are then already in the destination, and stay there. Avoiding that would take a saved plan, or a change to how ties are broken.
+- **Should a download that has already moved still protect its ending?** It's taken not to, since the rule says "in the archive". So once the last indexed `.bin` has left, even in a prune that was interrupted, the next run may move a `p.bin` with no index along with a redundant `p.raw`. Avoiding that would mean reading the destination, which a preview isn't given.
 
 ## Rules that must always hold
 1. Every good frame that I had before pruning is still in my archive afterward.
@@ -18,6 +17,7 @@
 11. Such a satellite's slowing or pausing never makes an unclear restart.
 12. A prune that finishes has moved exactly the companions that its preview listed.
 13. If a prune is interrupted, running the same command again leaves none of those companions behind.
+14. A file with a download's ending never moves as a companion.
 
 ## Other rules
 - A steady satellite's restart is *unclear* if, from one good row of an index to the next, the counter doesn't advance in step with the times, but is within three tolerances of doing so. A repeated or out-of-order row counts. At either pace, it's also unclear if any two good rows of one index have the same counter, and times within three tolerances, as when the times are too coarse to tell laps apart. Every file with a frame within three tolerances of those rows stays.
@@ -39,7 +39,7 @@
 ### Companions
 README.md says what a *companion* is.
 - Only a regular file can be one, so a named pipe can't. Nor can an index whose download is missing.
-- A download that can't be checked isn't redundant, so its companions stay, even if it's a link. A download that's gone from the archive has no companions: it neither takes files along nor holds them back.
+- A download that can't be checked isn't redundant, so its companions stay, even if it's a link. A download that's gone from the archive has no companions: it neither takes files along nor holds them back, and its ending doesn't count.
 - All the companions move before any download does. So a prune that stops early may have moved the companions of a download that's still there. Its message counts both, as in `stopped after moving 0 files and 2 companions`.
 - A listed companion that changes or goes missing stops a prune, just as a redundant download does.
 
@@ -63,3 +63,5 @@ README.md says what *advance* and *follows* mean.
 - A plausible damaged row can show that an index reaches its download's end, and a garbled one can't.
 - A file that can't be checked takes no part in disagreements. It stays, and so does one file with the other version of a frame, but further copies of that version may go.
 - Nothing else should write to the archive during a prune. A change is noticed by a file's size, modification time and inode, so an edit in place that puts the time back isn't. Nor is a station that goes on writing to a moved file after the command ends.
+- No download, index or satellites.csv is a companion. A redundant download whose name fits is listed, counted and moved as a download.
+- A second run brings no companion back, even if it breaks a tie another way and keeps that companion's download.

@@ -52,6 +52,7 @@ Stations leave other files beside a download, such as a pass log, a checksum or 
 A download's *stem* is its own name, without folders, up to its last dot. With no dot after the first character, it's the whole name. Its *companions* are the files in its folder whose names begin with that stem and a dot. So `pass7.raw` has `pass7.log` and `pass7.raw.sha256`, but not `pass70.log`, `pass7` or `PASS7.log`.
 
 - Folders, symbolic links, other downloads, indexes and the archive's `satellites.csv` are never companions.
+- A name's *ending* is what follows its stem, such as `.raw`. A file is never a companion if it has the ending of any indexed download in the archive, even one that can't be checked. Case matters. So a `pass7.part2.raw` with no index yet stays.
 - A companion of several downloads only moves if they're all redundant. One that stays is listed under "Left alone".
 - Companions have no say in which downloads are chosen.
 - If a companion's name is taken in the destination, nothing moves, and the exit code is 3.
@@ -106,7 +107,7 @@ Time no longer tells how many laps went by. Where there was time for another lap
 - At a varying pace, a restart that the counter could have reached by counting on isn't seen, and may show as a gap.
 - At a varying pace, a stray frame or a wrong clock can show a false gap or hide a real one, where frames happen to fit it.
 - `--companions` doesn't collect files whose download an earlier prune has already moved.
-- A download with no index looks like any other file, so it moves as a companion if its name fits.
+- A download with no index still moves as a companion if its name fits, and no indexed download that's still in the archive has its ending, as with `p.raw.part` or `p.RAW`. And if a download ends in `.log`, no log moves.
 - If two sets tie in both files and bytes, the run after an interruption may choose the other one, and so keep a download whose companions have already moved.
 - Nothing else should write to the archive during a prune, and no folder should be mounted twice inside it.
 

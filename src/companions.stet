@@ -59,6 +59,17 @@ fn stems_of(downloads: [Text]) -> Set<List<u8>> {
   stems
 }
 
+fn endings_of(downloads: [Text]) -> Set<List<u8>> {
+  claim every download in downloads { result.has(ending(download)) }
+  claim every end in result {
+    any download in downloads { end == ending(download) }
+  }
+
+  var endings = Set<List<u8>>()
+  for download in downloads { endings.add(ending(download)) }
+  endings
+}
+
 fn has_stem_in(path: [u8], stems: Set<List<u8>>) -> Bool {
   claim result == any start in stems { goes_on_from(path, start) }
 
@@ -74,14 +85,19 @@ fn choose(files: [io.Entry], redundant: [Text], staying: [Text]) -> List<io.Entr
   claim every file in files {
     result.has(file)
       == (file.stat.kind is :file
+        and (every download in redundant + staying { ending(file.name) != ending(download) })
         and (any download in redundant { belongs_to(file.name, download) })
         and every download in staying { not belongs_to(file.name, download) })
   }
 
   going = stems_of(redundant)
   held = stems_of(staying)
+  download_endings = endings_of(redundant + staying)
   files.filter(file => {
-    file.stat.kind is :file and has_stem_in(file.name, going) and not has_stem_in(file.name, held)
+    file.stat.kind is :file
+      and not download_endings.has(ending(file.name))
+      and has_stem_in(file.name, going)
+      and not has_stem_in(file.name, held)
   })
 }
 

@@ -59,6 +59,14 @@ test "nor is a download, an index or the archive's satellites.csv" {
   expect moving_names(["satellites.kept.raw"]) == ["old/satellites.csv", "satellites.log"]
 }
 
+test "nor is a file with the ending of any indexed download" {
+  for name in ["a.raw", "far/kept.bin", "far/dot.", "far/.txt"] { put_download(name) }
+  put_download("far/unsound.dat", "unlisted")
+  put(["a.2.raw", "a.bin", "a.dat", "a.", "a.RAW", "a.raw.md5", "a.xraw", "a.txt"])
+  put(["gone.log.index.csv", "a.log"])
+  expect moving_names(["far/kept.bin"]) == ["a.RAW", "a.log", "a.raw.md5", "a.txt", "a.xraw"]
+}
+
 test "a companion of several downloads moves once, and only if they're all redundant" {
   for name in ["a.raw", "a.x.raw"] { put_download(name) }
   put(["a.log", "a.x.log"])
@@ -95,10 +103,18 @@ fn is_named_after(path: Str, download: Str) -> Bool {
   folders == download_folders and name.starts_with("{start}.")
 }
 
+fn model_ending(path: Str) -> Str? {
+  name = path.split('/').last() else panic("a split has a part")
+  name[1..].cut_last('.').1
+}
+
 fn made_up_path(edit rng: random.Rng) -> Text {
   var path: Text = ["", "a.d/", "a.d/a.d/"][rng.below(3)]
   path.add(["a", "a", "A", "ab", ".a", "..a"][rng.below(6)])
   for _ in 0..rng.below(4) { path.add([".a", ".b", "."][rng.below(3)]) }
+
+  // With only a few endings, the downloads would have them all.
+  if rng.below(3) > 0 { path.add(".{rng.below(20)}") }
   path
 }
 
@@ -121,6 +137,8 @@ test "among names that are much alike, the companions are those that a slow mode
 
   expect moving_names(staying) == others.sorted().filter(path => {
     owners = downloads.filter(download => is_named_after(path, download))
-    not owners.is_empty() and not owners.any(owner => staying.has(owner))
+    not owners.is_empty()
+      and not owners.any(owner => staying.has(owner))
+      and not downloads.any(download => model_ending(download) == model_ending(path))
   })
 }
