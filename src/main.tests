@@ -1148,3 +1148,21 @@ test "a download that has no index yet doesn't leave as a companion" with scenar
     expect all_files() == after_moving(before, ["troll/p.raw", "troll/p.log", "troll/p.raw.md5"])
   })
 }
+
+// A prune of the outer archive would keep b.raw and c.raw, and one of the inner just a.raw.
+fn write_nested_archives() {
+  write_file("in/inner/satellites.csv", header + "AURORA,256,1s,2s\n")
+  write_counted("inner/a.raw", [0, 1, 2, 3, 4])
+  write_counted("inner/b.raw", [0, 1, 2])
+  write_counted("c.raw", [3, 4, 5])
+}
+
+test "prunes of an archive and of one inside it act as if one ran after the other" with scenarios {
+  set_time_limit(120s)
+  with_archive(() => {
+    write_nested_archives()
+    inner = "in/inner --move-to elsewhere"
+    (first, second) = each((prune_command, inner), (inner, prune_command))
+    check_concurrent(first, second)
+  })
+}
