@@ -18,6 +18,7 @@
 12. A prune that finishes has moved exactly the companions that its preview listed.
 13. If a prune is interrupted, running the same command again leaves none of those companions behind.
 14. A file with a download's ending never moves as a companion.
+15. Prunes at once lose no frame, even if one archive is inside the other.
 
 ## Other rules
 - A steady satellite's restart is *unclear* if, from one good row of an index to the next, the counter doesn't advance in step with the times, but is within three tolerances of doing so. A repeated or out-of-order row counts. At either pace, it's also unclear if any two good rows of one index have the same counter, and times within three tolerances, as when the times are too coarse to tell laps apart. Every file with a frame within three tolerances of those rows stays.
@@ -34,7 +35,7 @@
 - An unlisted stretch is only given as the reason for leaving a download alone if there's no other, even that the download can't be read.
 - A file with no index is listed and left alone, unless it's a companion that moves, and doesn't change the exit code. Links inside the archive aren't followed. Nor are those inside the destination, and one that's in the place of an archive's folder can stop a prune.
 - Nothing is moved if a name that's needed in the destination is taken, even a folder's, or if any download or index has changed since it was read. A redundant file that changes while others are being moved stays, and the command stops there. One that changes after its last check is moved, and then named in an error if it changed before the moves ended.
-- A command waits while another is moving files in the same archive. Folders that become empty stay.
+- A command waits while another is moving files in the same archive, or in one that's inside it or around it. Any folder with a satellites.csv counts as an archive, and one that appears before a prune's scan, too late to be locked, stops it with exit 3. Folders that become empty stay.
 
 ### Companions
 README.md says what a *companion* is.

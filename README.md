@@ -29,6 +29,8 @@ With `--move-to`, it prints the same preview, and then moves each redundant file
 
 The folder has to be outside the archive, and on the same disk. If a move is interrupted, run the same command again.
 
+Prunes of one archive take turns, and so do those of two archives if one is inside the other. A preview waits for such a prune too. Unrelated archives don't wait.
+
 | Exit code | Meaning |
 |-|-|
 | 0 | Done. |
@@ -109,6 +111,7 @@ Time no longer tells how many laps went by. Where there was time for another lap
 - `--companions` doesn't collect files whose download an earlier prune has already moved.
 - A download with no index still moves as a companion if its name fits, and no indexed download that's still in the archive has its ending, as with `p.raw.part` or `p.RAW`. And if a download ends in `.log`, no log moves.
 - If two sets tie in both files and bytes, the run after an interruption may choose the other one, and so keep a download whose companions have already moved.
+- A command keeps one file open for each archive inside its own, so the system's hard limit on open files has to allow for them.
 - Nothing else should write to the archive during a prune, and no folder should be mounted twice inside it.
 
 ## What's proved, and what's only tested
@@ -156,6 +159,6 @@ Only tested:
 - That a download that can't be checked is never itself taken for a companion, that the preview lists the companions in order, and that a second run moves any that are left. Which ones move is also compared with a slow model.
 - That nothing moves if a name in the destination is taken, that a destination inside the archive is refused, and the exit codes.
 - Which indexes an interrupted move left behind, and that those arrive in the destination.
-- Kills, power cuts, failing disks, two commands at once, and files that change meanwhile.
+- Kills, power cuts, failing disks, commands at once on one archive or on nested ones, and files that change meanwhile.
 
 It reads every good frame whole, and needs about 160 bytes of memory for each copy. 12 million small frames took 10 seconds and 1.8 GB on four cores. A varying pace takes about as long, or up to half as long again if rough times put most frames far out of order. A download full of stray frames can take much longer: a million garbled counters took 17 seconds, and 200,000 strays that each counted up too fast took nearly two minutes. Each move is synced, so moving 20,000 downloads and 60,000 companions took 72 seconds.

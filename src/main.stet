@@ -5,6 +5,7 @@ import system
 import ./archive { Archive }
 import ./companions
 import ./moving { Moved }
+import ./nested
 import ./plan { Plan }
 import ./report
 import ./satellites { Satellite }
@@ -88,7 +89,9 @@ fn fail_if_unchecked(found: Archive) {
 fn preview(path: Path, with_companions: Bool) {
   folder = io.Folder.open_to_read(path)
   _lock = folder.lock(shared: true)
-  (found, _, _) = show_plan(folder, read_satellites(folder), with_companions)
+  known = read_satellites(folder)
+  _inner_locks = nested.lock_all(folder, shared: true)
+  (found, _, _) = show_plan(folder, known, with_companions)
   fail_if_unchecked(found)
 }
 
@@ -140,6 +143,7 @@ fn prune(path: Path, move_to: Path, with_companions: Bool) {
   folder = io.Folder.open_to_edit(path)
   _lock = folder.lock()
   known = read_satellites(folder)
+  inner_locks = nested.lock_all(folder, shared: false)
   destination = io.Folder.open_or_create(move_to)
   finished = moving.finish_interrupted(folder, destination) catch e {
     fail unfinished("stopped while finishing any earlier move: {e.unquoted()}")
@@ -153,6 +157,7 @@ fn prune(path: Path, move_to: Path, with_companions: Bool) {
     fail unfinished(e.unquoted())
   }
 
+  inner_locks.check_complete(folder, found) catch e { fail unfinished(e.unquoted()) }
   moved = moving.move_extras(folder, destination, found.downloads, chosen, listed) catch e {
     so_far = tally(e.moved, with_companions)
     fail unfinished("stopped after moving {so_far}: {e.cause.unquoted()}")

@@ -2,6 +2,7 @@
 import file_details
 import random
 import sim
+import tasks
 import time
 import server/scenarios {
   CommandResult, check_concurrent, main_host, read_file, remove_file, run_command, start_command,
@@ -1164,5 +1165,24 @@ test "prunes of an archive and of one inside it act as if one ran after the othe
     inner = "in/inner --move-to elsewhere"
     (first, second) = each((prune_command, inner), (inner, prune_command))
     check_concurrent(first, second)
+  })
+}
+
+test "three prunes of nested archives lose no frame, whatever fails" with scenarios {
+  with_archive(() => {
+    write_nested_archives()
+    commands = [prune_command, "in/inner --move-to second", "in/inner --move-to third"]
+    simulate(() => { _ = tasks.map(commands, command => run_command(command)) })
+    expect read_file("in/c.raw") is not none
+    expect read_file("in/inner/a.raw") is not none or read_file("in/inner/b.raw") is not none
+  })
+}
+
+test "an inner archive that can't be read is left alone" with scenarios {
+  with_archive(() => {
+    write_nested_archives()
+    set_mode("in/inner", each(0, 0o111))
+    result = run_command(prune_command)
+    expect result.exit_code == 1 and result.stdout.contains("  inner: the folder can't be read")
   })
 }
