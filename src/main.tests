@@ -495,6 +495,53 @@ test "nor do stray frames that no others fit" with scenarios {
   })
 }
 
+// The counters from `first` to `last`, one a second, as if 0 came at `zero_ms`.
+fn counting(first: Int, last: Int, zero_ms: Int) -> List<(Int, Int)> {
+  List.filled_by(last - first + 1, at => (first + at, zero_ms + (first + at) * 1000))
+}
+
+test "a varying satellite's restart doesn't hide a later gap" with scenarios {
+  with_archive(() => {
+    write_from_a("a", counting(0, 99, 0) + counting(0, 49, 110_000) + counting(100, 149, 110_000))
+    expect paced_output("A,16384,1s,2s,varying").ends_with("""
+      A: 200 distinct good frames
+        run 1: 100 frames, counter 0 to 99 with 0 wraps, from 00:00 to 01:39
+        run 2: 100 frames, counter 0 to 149 with 0 wraps, from 01:50 to 04:19
+          gap: 50 frames, counter 50 to 99, between 02:39 and 03:30
+      """)
+  })
+}
+
+test "nor does it make one up when a frame is late" with scenarios {
+  with_archive(() => {
+    var restarted = counting(0, 149, 110_000)
+    restarted[100].1 += 1500
+    write_from_a("a", counting(0, 99, 0) + restarted)
+    expect paced_output("A,16384,1s,2s,varying").ends_with("""
+      A: 250 distinct good frames
+        run 1: 100 frames, counter 0 to 99 with 0 wraps, from 00:00 to 01:39
+        run 2: 150 frames, counter 0 to 149 with 0 wraps, from 01:50 to 04:19
+      """)
+  })
+}
+
+test "an advance of 1 still tells two stations' clocks apart" with scenarios {
+  with_archive(() => {
+    for (name, late_ms) in [("a", 0), ("b", 18_000)] {
+      write_from_a(
+        name,
+        counting(0, 1, late_ms) + counting(2, 3, late_ms + 8000) + counting(4, 5, late_ms + 16_000),
+      )
+    }
+
+    expect paced_output("A,16384,10ms,1s,varying").ends_with("""
+      A: 12 distinct good frames
+        run 1: 6 frames, counter 0 to 5 with 0 wraps, from 00:00 to 00:21
+        run 2: 6 frames, counter 0 to 5 with 0 wraps, from 00:18 to 00:39
+      """)
+  })
+}
+
 test "an archive needs a sound satellites.csv" with scenarios {
   scenarios.run(main, autostart: false, () => {
     expect run_command("in")
