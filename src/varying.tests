@@ -41,6 +41,28 @@ test "a frame prefers an advance of 1, and then the run that took a frame last" 
   expect outline(start + [heard(0, 17, 20_000)]) == ["15", "12 17"]
 }
 
+test "a download's clear restarts divide its frames just as they were sent" (seed: u32) {
+  var rng = random.new(seed), boots = List<List<Sighting>>(), ms = 0
+  for _ in 0..2 + rng.below(4) {
+    var received = List<Sighting>(), number = 0
+    end = 5 + rng.below(40)
+    while number < end {
+      received.push(heard(0, u8(number), ms + rng.below(2001)))
+
+      // It takes two frames to show that the old run is over.
+      advance = if number < 4 { 1 } else { 1 + rng.below([1, 1, 10][rng.below(3)]) }
+      number += advance
+      ms += advance * 1000 + rng.below([1, 1, 8000][rng.below(3)])
+    }
+
+    boots.push(received)
+    ms += 10_000
+  }
+
+  satellite = Satellite { ..bursty, wraps_at: 16384 }
+  expect lined_up(satellite, boots.flat_map(received => received)) == boots
+}
+
 // A slow model of the rules in NOTES.md, which tries every run, place and download.
 data Model {
   satellite: Satellite,
