@@ -52,6 +52,7 @@ README.md says what *advance* and *follows* mean.
 - A frame's place in a run is found by going back from its end, past the frames that follow this one, and stopping at the first that doesn't. It *fits* if it follows that one, or there is none.
 - The run that took the previous frame is *open*, and so is any other if a download spans the time from its last frame to this one. A run's first and last frames go by their places, and not by their times.
 - A frame goes to an open run that it fits, or else begins a new one, with the exception under "Decided by the owner". Among several, it prefers those from whose last frame its advance is 1, and then the one that took a frame most recently. Runs are numbered in the order that they began.
+- An advance of 1 doesn't favor a run if, since it last took a frame, a single other run has taken two, and one download has all three of those frames. The two needn't be in a row.
 - A run's wraps are counted by the advances between its neighbors.
 
 ### Decided by the owner

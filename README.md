@@ -93,7 +93,7 @@ A steady satellite sends a frame at every interval. If yours sends in bursts, sl
 
 The *advance* from one frame to another is how far the counter goes forward, from 1 to `wraps_at`, so an equal counter is a whole lap. The second *follows* the first if that many intervals are at most the second's time minus the first's, plus the tolerance.
 
-A run goes on for as long as its frames follow one another, however long the pauses. If another run interrupts it, it can still go on across a silence that some download spans. Runs never decide which files stay. But if a good row doesn't follow the satellite's previous one in its index, and their counters are close, that's an unclear restart, and the files near it stay. NOTES.md has the exact rules.
+A run goes on for as long as its frames follow one another, however long the pauses. If another run interrupts it, it can still go on across a silence that some download spans. Once one download has a run's latest frame and two from after a restart, the old run no longer takes over when the counter comes up to its end again. Runs never decide which files stay. But if a good row doesn't follow the satellite's previous one in its index, and their counters are close, that's an unclear restart, and the files near it stay. NOTES.md has the exact rules.
 
 Time no longer tells how many laps went by. Where there was time for another lap, the preview has one of these lines, and gives the run's wraps as "at least":
 
@@ -107,6 +107,7 @@ Time no longer tells how many laps went by. Where there was time for another lap
 - A file that can't be checked takes no part in disagreements.
 - Another run can still hide a gap that no download spans, and a restart that happens to fit the old count shows as a gap.
 - At a varying pace, a restart that the counter could have reached by counting on isn't seen, and may show as a gap.
+- At a varying pace, a restart can still hide a later gap or make one up, unless one download has the old run's latest frame and two of the new run's, from before it counts past the old one's end. So one between passes can.
 - At a varying pace, a stray frame or a wrong clock can show a false gap or hide a real one, where frames happen to fit it.
 - `--companions` doesn't collect files whose download an earlier prune has already moved.
 - A download with no index still moves as a companion if its name fits, and no indexed download that's still in the archive has its ending, as with `p.raw.part` or `p.RAW`. And if a download ends in `.log`, no log moves.

@@ -9,10 +9,21 @@ import ./spans { Spans }
 // `turn` is when it last took a frame, counted in frames, and `latest` is that frame's time.
 data Growing { lineup: Lineup, turn: Size, latest: Moment }
 
-// A run that could take a frame.
-data Choice { run: Size, place: Place, is_open: Bool, advances_by_1: Bool, turn: Size }
+// What one download shows. `turns` has when each run last took one of its frames, and a single run
+// has taken two of them since any turn below `overtaken_before`.
+data Witness { turns: Map<Size, Size> = Map(), overtaken_before: Size = 0 }
 
-fn Choice.rank(self) -> (Bool, Bool, Size) { (@is_open, @advances_by_1, @turn) }
+fn Witness.add(edit self, run: Size, turn: Size) {
+  // An index may list one frame twice.
+  if @turns.put(run, turn) is some(previous) and previous < turn {
+    @overtaken_before = max(@overtaken_before, previous)
+  }
+}
+
+// A run that could take a frame. An advance of 1 favors it, unless it has been overtaken.
+data Choice { run: Size, place: Place, is_open: Bool, is_favored: Bool, turn: Size }
+
+fn Choice.rank(self) -> (Bool, Bool, Size) { (@is_open, @is_favored, @turn) }
 
 fn better(a: Choice?, b: Choice?) -> Choice? {
   first = a else return b
@@ -22,13 +33,24 @@ fn better(a: Choice?, b: Choice?) -> Choice? {
 
 data Sorter {
   satellite: Satellite,
+  all: [Frame],
+  // The position in `all` of each turn's frame.
+  in_order: [Size],
   spanned: Spans,
+  witnesses: Map<Size, Witness> = Map(),
   runs: List<Growing> = [],
   // The run that took the previous frame.
   current: Size? = none,
   // The last frame of each other run that may still go on, by its counter and the run's position.
   // Stray frames can make too many runs to try them all.
   waiting: sorted.SortedMap<(Int, Int), Sighting>,
+}
+
+// One download has the frame that this run took last, and two that another has taken since. That's
+// how a restart looks, unlike a stray frame or another station's wrong clock.
+fn Sorter.is_overtaken(self, run: Size) -> Bool {
+  turn = @runs[run].turn
+  @all[@in_order[turn]].sightings.any(each => turn < @witnesses[each.file].overtaken_before)
 }
 
 fn Sorter.try_run(self, run: Size, frame: Sighting) -> Choice? {
@@ -44,8 +66,8 @@ fn Sorter.try_run(self, run: Size, frame: Sighting) -> Choice? {
     return none
   }
 
-  advances_by_1 = counter.advance(@satellite, lineup.last, frame) == 1
-  Choice { run, place, is_open, advances_by_1, turn }
+  is_favored = counter.advance(@satellite, lineup.last, frame) == 1 and not @is_overtaken(run)
+  Choice { run, place, is_open, is_favored, turn }
 }
 
 // A run can only take a frame that follows its last one, or is followed by it.
@@ -84,9 +106,9 @@ fn most_frames_in(satellite: Satellite, time: Duration) -> Int {
 // The open runs that would rank highest are tried first, which settles all but a few frames.
 fn Sorter.choose(edit self, frame: Sighting) -> Choice? {
   staying = @try_run(try @current, frame)
-  if staying?.advances_by_1 == true { return staying }
+  if staying?.is_favored == true { return staying }
   resuming = @best_waiting(frame, frame.counter - 1, frame.counter - 1)
-  if resuming?.is_open == true { return resuming }
+  if resuming is some(choice) and choice.is_open and choice.is_favored { return resuming }
   if staying is not none { return staying }
 
   // These are all the counters that could meet this one. A run's last frame was heard less than a
@@ -108,23 +130,39 @@ fn Sorter.make_current(edit self, run: Size) {
   _ = @waiting.put((last.counter, previous), last)
 }
 
-fn Sorter.add(edit self, turn: Size, frame: Sighting) {
-  if @choose(frame) is some(choice) {
+fn Sorter.add(edit self, turn: Size) {
+  copies = @all[@in_order[turn]].sightings
+  frame = copies[0]
+  taker = if @choose(frame) is some(choice) {
     @make_current(choice.run)
     edit run = @runs[choice.run]
     run.lineup.insert(@satellite, choice.place, frame)
     run.turn = turn
     run.latest = frame.time
+    choice.run
   } else {
     @runs.push(Growing { lineup: Lineup(@satellite, frame), turn, latest: frame.time })
     @make_current(@runs.size - 1)
+    @runs.size - 1
+  }
+
+  for each in copies {
+    @witnesses.get_or_insert(each.file, Witness {}).add(taker, turn)
   }
 }
 
 // The runs are in the order in which they began.
 pub fn line_up(satellite: Satellite, all: [Frame]) -> List<Lineup> {
-  var sorter = Sorter { satellite, spanned: Spans(all), waiting: sorted.SortedMap.new() }
-  for turn, frame in frames.in_order_of_time(all) { sorter.add(turn, all[frame].sightings[0]) }
+  in_order = frames.in_order_of_time(all)
+  var sorter = Sorter {
+    satellite,
+    all,
+    in_order,
+    spanned: Spans(all),
+    waiting: sorted.SortedMap.new(),
+  }
+
+  for turn in 0..all.size { sorter.add(turn) }
   var lineups = List<Lineup>()
   for run in take sorter.runs { lineups.push(run.lineup) }
   lineups

@@ -41,6 +41,20 @@ test "a frame prefers an advance of 1, and then the run that took a frame last" 
   expect outline(start + [heard(0, 17, 20_000)]) == ["15", "12 17"]
 }
 
+test "an advance of 1 doesn't favor a run that one download shows to be overtaken" {
+  // In each of these, 16 fits every run.
+  (first, next) = ([heard(0, 15, 0)], [heard(0, 16, 30_000)])
+  expect outline(first + [heard(0, 5, 5000), heard(0, 6, 6000)] + next) == ["15", "5 6 16"]
+  expect outline(first + [heard(1, 5, 5000), heard(1, 6, 6000)] + next) == ["15 16", "5 6"]
+  expect outline(first + [heard(0, 5, 5000), heard(1, 6, 6000)] + next) == ["15 16", "5 6"]
+  expect outline(first + [heard(0, 5, 5000), heard(0, 5, 6000)] + next) == ["15 16", "5"]
+  expect outline(first + [heard(0, 5, 5000), heard(0, 0, 6000)] + next) == ["15 16", "5", "0"]
+
+  // The two needn't be in a row, and any copy of a frame counts.
+  apart = [heard(0, 5, 5000), heard(1, 6, 6000), heard(1, 7, 7000), heard(0, 7, 7500)]
+  expect outline(first[..] + apart + next) == ["15", "5 6 7 16"]
+}
+
 test "a download's clear restarts divide its frames just as they were sent" (seed: u32) {
   var rng = random.new(seed), boots = List<List<Sighting>>(), ms = 0
   for _ in 0..2 + rng.below(4) {
@@ -69,6 +83,8 @@ data Model {
   all: [Frame],
   runs: List<List<Sighting>> = [],
   takers: List<Size> = [],
+  // For each frame so far, the run that took it and the downloads that have it.
+  history: List<(Size, List<Size>)> = [],
 }
 
 fn Model.advance(self, from: Sighting, to: Sighting) -> Int {
@@ -102,7 +118,15 @@ fn Model.would_hide_gap(self, run: Size, frame: Sighting) -> Bool {
     and members.any(each => @is_spanned(each.time, frame.time))
 }
 
-fn Model.add(edit self, frame: Sighting) {
+fn Model.is_overtaken(self, run: Size) -> Bool {
+  at = @history.find_last_where(((taker, _)) => taker == run) else panic("a run has a frame")
+  @history[at].1.any(file => {
+    since = @history[at + 1..].filter(((_, files)) => files.has(file))
+    @takers.any(other => since.count(((taker, _)) => taker == other) >= 2)
+  })
+}
+
+fn Model.add(edit self, frame: Sighting, holders: List<Size>) {
   fitting = @takers.filter(run => {
     place = @place(run, frame)
     place == 0 or @follows(@runs[run][place - 1], frame)
@@ -110,19 +134,20 @@ fn Model.add(edit self, frame: Sighting) {
 
   open = fitting.filter(run => @takers.last() == run or @is_spanned(@last(run).time, frame.time))
   able = if open.is_empty() { fitting.filter(run => @would_hide_gap(run, frame)) } else { open }
-  next_in_line = able.filter(run => @advance(@last(run), frame) == 1)
+  next_in_line = able.filter(run => @advance(@last(run), frame) == 1 and not @is_overtaken(run))
   taker = next_in_line.last() else able.last() else @runs.size
   @runs.grow_to(taker + 1, [])
   at = @place(taker, frame)
   @runs[taker].insert(at, frame)
   @takers = @takers.filter(run => run != taker) + [taker]
+  @history.push((taker, holders))
 }
 
 fn modeled(satellite: Satellite, sightings: [Sighting]) -> List<List<Sighting>> {
   all = frames.group(sightings, satellite.tolerance)
   var model = Model { satellite, all }
-  for frame in all.map(each => each.sightings[0]).sorted_by(each => (each.time, each.counter)) {
-    model.add(frame)
+  for frame in all.sorted_by(each => (each.time(), each.sightings[0].counter)) {
+    model.add(frame.sightings[0], frame.holders())
   }
 
   model.runs
