@@ -542,6 +542,21 @@ test "an advance of 1 still tells two stations' clocks apart" with scenarios {
   })
 }
 
+test "16 strays at a wrap don't hide a steady satellite's gap" with scenarios {
+  with_archive(() => {
+    write_from_a("a", [(65500, 0), (50, 0)])
+    write_from_a("b", List.filled_by(16, at => (3500 * (at + 1), 0)))
+    shown = paced_output("A,65536,1ms,1s,")
+    expect shown.count("  run ") == 17
+    expect shown.contains("""
+      A: 18 distinct good frames
+        run 1: 2 frames, counter 65500 to 50 with 1 wrap, from 00:00 to 00:00
+          gap: 85 frames, counter 65501 to 49, between 00:00 and 00:00
+        run 2: 1 frame, counter 3500 to 3500 with 0 wraps, from 00:00 to 00:00
+      """)
+  })
+}
+
 test "an archive needs a sound satellites.csv" with scenarios {
   scenarios.run(main, autostart: false, () => {
     expect run_command("in")
