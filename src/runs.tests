@@ -166,6 +166,28 @@ test "nor do strays that no frames fit, if the pace varies" (seed: u32) {
   }
 }
 
+test "however many strays share its coarse times, a run shows as it does alone" (seed: u32) {
+  var rng = random.new(seed)
+  satellite = Satellite { ..aurora, wraps_at: 1 << 20, frame_interval: 1_000_000, tolerance: 1s }
+  var run = List<Sighting>(), number = -rng.below(3000)
+  for _ in 0..2 + rng.below(30) {
+    second = heard(0, 0, (number + 500).floor_div(1000) * 1000)
+    run.push(Sighting { ..second, counter: number.floor_mod(satellite.wraps_at) })
+    number += 1 + rng.below([1, 100, 3000][rng.below(3)])
+  }
+
+  strays = List.filled_by(rng.below(1000), _ => {
+    Sighting {
+      ..run[rng.below(run.size)],
+      file: rng.below(2),
+      counter: 100_000 + rng.below(800_000),
+    }
+  })
+
+  [alone] = runs_of(run, satellite) else panic("its frames are all in step")
+  expect runs_of(run + strays, satellite).has(alone)
+}
+
 // A slow model of joining, which tries every earlier run and every download.
 fn model_link(satellite: Satellite, all: [Frame], runs: [Members], piece: Members) -> Link? {
   for is_by_count in [true, false] {
