@@ -4,8 +4,9 @@ import ./endings { Endings }
 import ./frames { Frame, Sighting }
 import ./gaps { Gap }
 import ./lineup { Lineup }
-import ./satellites { Satellite, nanoseconds }
+import ./satellites { Satellite }
 import ./spans { Spans }
+import ./tips { Tip, Tips }
 import ./varying
 
 pub data Run { first: Sighting, last: Sighting, wraps: i128, frames: Size, gaps: List<Gap> }
@@ -14,43 +15,27 @@ pub data Run { first: Sighting, last: Sighting, wraps: i128, frames: Size, gaps:
 data Numbered { number: i128, frame: Size }
 type Members = List<Numbered>
 
-// The latest frame of a run that may still go on.
-data Tip { run: Size, number: i128, sighting: Sighting }
-
-// Runs overlap around a restart, or where a station's clock is wrong. Any more of them than this
-// come from garbled counters, and trying them all would take quadratic time.
-const max_tips = 16
-
-// A run is over once it has fallen silent while another is heard. Otherwise a later restart could
-// happen to fit it. Only `join` can resume it.
-fn drop_ended(edit tips: List<Tip>, satellite: Satellite, now: Moment) {
-  patience = satellite.frame_interval + nanoseconds(satellite.tolerance)
-  tips.retain(tip => nanoseconds(now - tip.sighting.time) <= patience)
-  if tips.size > max_tips and tips.find_min_by(tip => tip.sighting.time) is some(stalest) {
-    _ = tips.remove(stalest)
-  }
-}
-
-// Each frame is measured from the run's latest one, so that a clock's slow drift doesn't add up.
+// Each frame is measured from the run's latest one, so that a clock's slow drift doesn't add up. If
+// it's in step with several, it goes to the one that began last. Only `join` resumes a run that's
+// over.
 fn unwrap(satellite: Satellite, all: [Frame]) -> List<Members> {
-  var runs = List<Members>(), tips = List<Tip>()
+  var runs = List<Members>(), tips = Tips(satellite)
   for frame in frames.in_order_of_time(all) {
     sighting = all[frame].sightings[0]
-    fitting = tips.find_last_where(tip => {
-      counter.step(satellite, tip.sighting, sighting).is_on_time(satellite)
+    var fitting: Tip? = none
+    tips.each_in_step(sighting, tip => {
+      if tip.run >= (fitting?.run else 0) { fitting = tip }
     })
 
-    if fitting is some(at) {
-      edit tip = tips[at]
-      tip.number += counter.step(satellite, tip.sighting, sighting).frames
-      tip.sighting = sighting
-      runs[tip.run].push(Numbered { number: tip.number, frame })
-    } else {
-      tips.push(Tip { run: runs.size, number: sighting.counter, sighting })
-      runs.push([Numbered { number: sighting.counter, frame }])
+    var next = Tip { run: runs.size, number: sighting.counter, sighting }
+    if fitting is some(tip) {
+      next.run = tip.run
+      next.number = tip.number + counter.step(satellite, tip.sighting, sighting).frames
     }
 
-    drop_ended(edit tips, satellite, sighting.time)
+    runs.grow_to(next.run + 1, [])
+    runs[next.run].push(Numbered { number: next.number, frame })
+    tips.set(next)
   }
 
   runs

@@ -1,0 +1,71 @@
+// The runs of a steady satellite that may still go on, as its frames are taken in order of time.
+import sorted
+import ./counter
+import ./frames { Sighting }
+import ./satellites { Satellite, nanoseconds }
+
+// A run's latest frame, and that frame's unwrapped counter.
+pub data Tip { run: Size, number: i128, sighting: Sighting }
+
+// A run is over once it has been silent for this long while another is heard. Otherwise a later
+// restart could happen to fit it.
+pub fn is_long_silence(satellite: Satellite, silence: Duration) -> Bool {
+  nanoseconds(silence) > satellite.frame_interval + nanoseconds(satellite.tolerance)
+}
+
+pub type Tips {
+  satellite: Satellite,
+  // That of the run that took the previous frame.
+  current: Tip? = none,
+  // The others, by their runs.
+  waiting: Map<Size, Tip> = Map(),
+  // Garbled counters can make too many of those to try them all.
+  by_phase: sorted.SortedSet<(i128, Size)>,
+  // Each time that a run began to wait, oldest first.
+  by_time: Deque<(Moment, Size)> = Deque(),
+}
+
+pub fn Tips.new(satellite: Satellite) -> Tips {
+  Tips { satellite, by_phase: sorted.SortedSet.new() }
+}
+
+fn Tips.start_waiting(edit self, tip: Tip) {
+  @waiting[tip.run] = tip
+  _ = @by_phase.add((counter.phase(@satellite, tip.sighting), tip.run))
+  @by_time.push_back((tip.sighting.time, tip.run))
+}
+
+fn Tips.stop_waiting(edit self, run: Size) {
+  tip = @waiting.swap_remove(run) else return
+  _ = @by_phase.remove((counter.phase(@satellite, tip.sighting), run))
+}
+
+// Gives the next frame to a run, which may be new, and drops the runs that are then over.
+pub fn Tips.set(edit self, tip: Tip) {
+  if replace(edit @current, tip) is some(previous) and previous.run != tip.run {
+    @stop_waiting(tip.run)
+    @start_waiting(previous)
+  }
+
+  while @by_time.first() is some((since, run))
+      and is_long_silence(@satellite, tip.sighting.time - since) {
+    if @waiting.get(run)?.sighting.time == since { @stop_waiting(run) }
+    _ = @by_time.pop_front()
+  }
+}
+
+// Visits the tips that this frame is in step with.
+pub fn Tips.each_in_step(self, next: Sighting, visit: fn(Tip)) {
+  if @current is some(tip) and counter.step(@satellite, tip.sighting, next).is_on_time(@satellite) {
+    visit(tip)
+  }
+
+  if @waiting.is_empty() { return }
+  phase = counter.phase(@satellite, next)
+  tolerance = nanoseconds(@satellite.tolerance)
+  for laps in -1..=1 {
+    middle = phase + laps * @satellite.lap_time()
+    near = @by_phase.iter().at_least((middle - tolerance, 0)).less_than((middle + tolerance + 1, 0))
+    for (_, run) in near { visit(@waiting[run]) }
+  }
+}
