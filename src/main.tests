@@ -557,6 +557,32 @@ test "16 strays at a wrap don't hide a steady satellite's gap" with scenarios {
   })
 }
 
+test "nor does a clock that's just beyond the tolerance" with scenarios {
+  with_archive(() => {
+    write_from_a("a", [(0, 10_000), (1, 11_500), (52, 62_500), (53, 64_500)])
+    write_from_a("b", [(0, 12_500), (1, 14_000), (52, 65_000), (53, 67_000)])
+    expect paced_output("A,256,1s,2s,").ends_with("""
+      A: 8 distinct good frames
+        run 1: 4 frames, counter 0 to 53 with 0 wraps, from 00:10 to 01:04.500Z
+          gap: 50 frames, counter 2 to 51, between 00:11.500Z and 01:02.500Z
+        run 2: 4 frames, counter 0 to 53 with 0 wraps, from 00:12.500Z to 01:07
+          gap: 50 frames, counter 2 to 51, between 00:14 and 01:05
+      """)
+  })
+}
+
+test "such a clock makes no gap up" with scenarios {
+  with_archive(() => {
+    write_from_a("a", [(0, 0), (1, 1000), (2, 3000)])
+    write_from_a("b", [(0, 3000), (1, 5000), (2, 6000)])
+    expect paced_output("A,256,1s,2s,").ends_with("""
+      A: 6 distinct good frames
+        run 1: 3 frames, counter 0 to 2 with 0 wraps, from 00:00 to 00:03
+        run 2: 3 frames, counter 0 to 2 with 0 wraps, from 00:03 to 00:06
+      """)
+  })
+}
+
 test "an archive needs a sound satellites.csv" with scenarios {
   scenarios.run(main, autostart: false, () => {
     expect run_command("in")

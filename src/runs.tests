@@ -61,6 +61,12 @@ test "a station whose clock is wrong gets a run of its own" {
   expect outline(pass(0, 0, 40, 0) + pass(1, 0, 20, 10_000)) == ["0-40 w0", "0-20 w0"]
 }
 
+test "so does one that's just beyond the tolerance for a whole pass" {
+  a = List.filled_by(600, at => heard(0, u8.wrap(at), at * 1000 + at % 3 * 750))
+  b = a.map(each => Sighting { ..each, file: 1, time: each.time + 3s })
+  expect outline(a + b) == ["0-87 w2", "0-87 w2"]
+}
+
 test "slow drift doesn't look like a restart" {
   expect outline(List.filled_by(1000, at => heard(0, u8.wrap(at), at * 1010))) == ["0-231 w3"]
 }
