@@ -1,4 +1,5 @@
 import random
+import ./clocks { Receipt }
 import ./helpers { aurora, bursty, heard, pass }
 import ./sky { Sky }
 
@@ -192,6 +193,57 @@ test "however many strays share its coarse times, a run shows as it does alone" 
 
   [alone] = runs_of(run, satellite) else panic("its frames are all in step")
   expect runs_of(run + strays, satellite).has(alone)
+}
+
+fn is_called_missing(number: Int, found: [Run]) -> Bool {
+  found.any(run => run.gaps.any(gap => (number - gap.first).floor_mod(256) < gap.frames))
+}
+
+fn is_inside_a_download(number: Int, receipts: [Receipt]) -> Bool {
+  receipts.any(a => {
+    receipts.any(b => a.number < number < b.number and a.sighting.file == b.sighting.file)
+  })
+}
+
+test "no wrong clock hides a download's gap, or loses a frame that every station has" (seed: u32) {
+  var rng = random.new(seed)
+  for _ in 0..100 {
+    stations = 2 + rng.below(3)
+    numbers = clocks.draw_pass(edit rng)
+    receipts = clocks.draw_receipts(edit rng, numbers, stations)
+    found = runs_of(receipts.map(each => each.sighting))
+    for number in numbers[0]..=numbers[numbers.size - 1] {
+      copies = receipts.count(each => each.number == number)
+      if copies == stations { expect not is_called_missing(number, found) }
+      if copies == 0 and is_inside_a_download(number, receipts) {
+        expect is_called_missing(number, found)
+      }
+    }
+  }
+}
+
+test "stations that hear one pass but have no copies in common each show as they do alone" (
+  seed: u32,
+) {
+  var rng = random.new(seed)
+  for _ in 0..100 {
+    numbers = clocks.draw_pass(edit rng)
+    var downloads = List.filled(2 + rng.below(3), List<Sighting>())
+    step_ms = 2250 + 250 * rng.below(8)
+    heard_by_all = numbers[rng.below(numbers.size)]
+    for number in numbers {
+      ms = number * 1000 + 250 * rng.below(9)
+      for file, edit download in downloads {
+        if number == heard_by_all or rng.below(4) > 0 {
+          download.push(heard(file, u8.wrap(number), ms + file * step_ms))
+        }
+      }
+    }
+
+    together = runs_of(downloads.flat_map(download => download))
+    expect together.size == downloads.size
+    for download in downloads { expect together.has(runs_of(download)[0]) }
+  }
 }
 
 // A slow model of joining, which tries every earlier run and every download.

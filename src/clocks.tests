@@ -1,0 +1,36 @@
+// Stations that hear one pass of a steady satellite, each by its own wrong clock.
+import random
+import ./frames { Sighting }
+import ./helpers { heard }
+
+// The pass is shorter than a lap, so a counter says which frame it is. `number` doesn't wrap.
+pub data Receipt { station: Size, number: Int, sighting: Sighting }
+
+// The numbers of the frames that reach the ground.
+pub fn draw_pass(edit rng: random.Rng) -> List<Int> {
+  var numbers: List<Int> = [rng.below(256)]
+  for at in 0..1 + rng.below([4, 24][rng.below(2)]) {
+    numbers.push(numbers[at] + 1 + rng.below([1, 1, 1, 2, 10][rng.below(5)]))
+  }
+
+  numbers
+}
+
+// Each station's times are as rough as the tolerance allows. It may lose some frames, and may
+// begin a new download at any of them.
+pub fn draw_receipts(edit rng: random.Rng, numbers: [Int], stations: Size) -> List<Receipt> {
+  var receipts = List<Receipt>(), file = 0
+  for station in 0..stations {
+    error_ms = 250 * rng.below([20, 40, 400][rng.below(3)])
+    percent_lost = [0, 0, 10, 40][rng.below(4)]
+    percent_cut = [0, 10, 50][rng.below(3)]
+    for at, number in numbers {
+      if at == 0 or rng.below(100) < percent_cut { file += 1 }
+      if rng.below(100) < percent_lost { continue }
+      sighting = heard(file, u8.wrap(number), number * 1000 + error_ms + 250 * rng.below(9))
+      receipts.push(Receipt { station, number, sighting })
+    }
+  }
+
+  receipts
+}
