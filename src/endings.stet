@@ -62,21 +62,21 @@ pub fn Endings.set(edit self, run: Size, candidate: Size) {
   @put(slot, Ending { run, time })
 }
 
-fn Endings.best_under(self, node: Int, before: Moment) -> Ending? {
+fn Endings.best_under(self, node: Int, before: Moment, barred: [Size]) -> Ending? {
   best = try @tree[node]
-  if best.time < before { return best }
+  if best.time < before and not barred.has(best.run) { return best }
   if node >= @phases.size { return none }
-  better(@best_under(2 * node, before), @best_under(2 * node + 1, before))
+  better(@best_under(2 * node, before, barred), @best_under(2 * node + 1, before, barred))
 }
 
-fn Endings.best_near(self, phase: i128, before: Moment) -> Ending? {
+fn Endings.best_near(self, phase: i128, before: Moment, barred: [Size]) -> Ending? {
   tolerance = nanoseconds(@satellite.tolerance)
   var from = @phases.size + @phases.partition_point(each => each < phase - tolerance)
   var to = @phases.size + @phases.partition_point(each => each <= phase + tolerance)
   var best: Ending? = none
   while from < to {
-    if from % 2 == 1 { best = better(best, @best_under(from, before)) }
-    if to % 2 == 1 { best = better(best, @best_under(to - 1, before)) }
+    if from % 2 == 1 { best = better(best, @best_under(from, before, barred)) }
+    if to % 2 == 1 { best = better(best, @best_under(to - 1, before, barred)) }
     from = (from + 1) / 2
     to /= 2
   }
@@ -84,12 +84,13 @@ fn Endings.best_near(self, phase: i128, before: Moment) -> Ending? {
   best
 }
 
-// The best of the runs whose last frame is earlier than this one, and in step with it.
-pub fn Endings.run_before(self, next: Sighting) -> Size? {
+// The best of the runs whose last frame is earlier than this one, and in step with it, apart
+// from any that are barred.
+pub fn Endings.run_before(self, next: Sighting, barred: [Size] = []) -> Size? {
   phase = counter.phase(@satellite, next)
   var best: Ending? = none
   for laps in -1..=1 {
-    best = better(best, @best_near(phase + laps * @satellite.lap_time(), next.time))
+    best = better(best, @best_near(phase + laps * @satellite.lap_time(), next.time, barred))
   }
 
   best?.run

@@ -4,8 +4,9 @@ import ./endings { Endings }
 import ./frames { Frame, Sighting }
 import ./gaps { Gap }
 import ./lineup { Lineup }
-import ./satellites { Satellite }
+import ./satellites { Satellite, nanoseconds }
 import ./spans { Spans }
+import ./strands { Strands }
 import ./tips { Tip, Tips }
 import ./varying
 
@@ -15,30 +16,92 @@ pub data Run { first: Sighting, last: Sighting, wraps: i128, frames: Size, gaps:
 data Numbered { number: i128, frame: Size }
 type Members = List<Numbered>
 
-// Each frame is measured from the run's latest one, so that a clock's slow drift doesn't add up. If
-// it's in step with several, it goes to the one that began last. Only `join` resumes a run that's
-// over.
-fn unwrap(satellite: Satellite, all: [Frame]) -> List<Members> {
-  var runs = List<Members>(), tips = Tips(satellite)
-  for frame in frames.in_order_of_time(all) {
-    sighting = all[frame].sightings[0]
-    var fitting: Tip? = none
-    tips.each_in_step(sighting, tip => {
-      if tip.run >= (fitting?.run else 0) { fitting = tip }
-    })
+// The run that a strand or a piece belongs to, and what to add to its numbers so that they follow
+// on.
+data Link { run: Size, shift: i128 }
 
-    var next = Tip { run: runs.size, number: sighting.counter, sighting }
-    if fitting is some(tip) {
-      next.run = tip.run
-      next.number = tip.number + counter.step(satellite, tip.sighting, sighting).frames
+// The run that each strand is in so far.
+data Homes { strands: read Strands, links: List<Link?> }
+
+fn Homes.new(strands: Strands) -> Homes {
+  Homes { strands, links: List.filled(strands.all.size, none) }
+}
+
+fn Homes.add(edit self, run: Size, member: Numbered) {
+  position = @strands.positions[member.frame]
+  @links[position.strand] = Link { run, shift: member.number - position.number }
+}
+
+// The link that puts this frame with the rest of its strand.
+fn Homes.link(self, member: Numbered) -> Link? {
+  position = @strands.positions[member.frame]
+  home = try @links[position.strand]
+  Link { run: home.run, shift: home.shift + position.number - member.number }
+}
+
+fn Homes.link_to_forerunner(self, members: [Numbered], barred: [Size]) -> Link? {
+  for member in members {
+    position = @strands.positions[member.frame]
+    for zero in @strands.all[position.strand].forerunners {
+      home = @links[zero.strand] else continue
+      if barred.has(home.run) { continue }
+      return Link {
+        run: home.run,
+        shift: home.shift + zero.number + position.number - member.number,
+      }
     }
-
-    runs.grow_to(next.run + 1, [])
-    runs[next.run].push(Numbered { number: next.number, frame })
-    tips.set(next)
   }
 
-  runs
+  none
+}
+
+// The runs that have some of this frame's strand by another clock.
+fn Homes.rival_runs(self, frame: Size) -> List<Size> {
+  @strands.all[@strands.positions[frame].strand].rivals.filter_map(rival => @links[rival]?.run)
+}
+
+// The run that a strand's first frame goes to: the nearest by the counter, then the one that it's
+// most in step with, and then the one that began last.
+fn nearest_run(satellite: Satellite, live: Tips, next: Sighting, barred: [Size]) -> Size? {
+  var best: (i128, i128, Int)? = none
+  live.each_in_step(next, tip => {
+    step = counter.step(satellite, tip.sighting, next)
+    rank = (-step.frames.abs(), -step.slip, Int(tip.run))
+    if not barred.has(tip.run) and rank >= (best else rank) { best = rank }
+  })
+
+  (try best).2
+}
+
+// Part of a run that was heard without interruption. `starts` has its first frame from each strand.
+data Piece { members: Members = [], starts: Members = [] }
+
+// A strand stays in one piece until that's over, and only `join` can resume it.
+fn unwrap(satellite: Satellite, all: [Frame], strands: Strands) -> List<Piece> {
+  var pieces = List<Piece>(), live = Tips(satellite), homes = Homes(strands)
+  for frame in frames.in_order_of_time(all) {
+    sighting = all[frame].sightings[0]
+    var member = Numbered { number: sighting.counter, frame }, run = pieces.size
+    home = homes.link(member)
+    if home is some(link) { member.number += link.shift }
+    wanted = home?.run else nearest_run(satellite, live, sighting, homes.rival_runs(frame))
+    if wanted is some(piece) and live.get(piece) is some(tip) {
+      run = piece
+
+      // It's measured from the latest frame if it can be, so that a slow drift doesn't add up.
+      step = counter.step(satellite, tip.sighting, sighting)
+      if step.is_on_time(satellite) { member.number = tip.number + step.frames }
+    } else {
+      pieces.push(Piece {})
+    }
+
+    if home?.run != run { pieces[run].starts.push(member) }
+    pieces[run].members.push(member)
+    homes.add(run, member)
+    live.set(Tip { run, number: member.number, sighting })
+  }
+
+  pieces
 }
 
 // Which of a run's frames are its first and last. Rough times can make the two orders differ.
@@ -59,21 +122,18 @@ fn Order.last(self, members: [Numbered], all: [Frame]) -> Numbered {
   members.max_by(member => @rank(member, all)) else panic("a run has a frame")
 }
 
-// The run that a piece belongs to, and what to add to its numbers so that they follow on.
-data Link { run: Size, shift: i128 }
-
 // The last frame of each run so far, in one order.
 data Joiner { order: Order, lasts: List<Numbered> = [], endings: Endings }
 
-fn Joiner.new(order: Order, satellite: Satellite, all: [Frame], pieces: [Members]) -> Joiner {
-  possible = pieces.map(piece => all[order.last(piece, all).frame].sightings[0])
+fn Joiner.new(order: Order, satellite: Satellite, all: [Frame], pieces: [Piece]) -> Joiner {
+  possible = pieces.map(piece => all[order.last(piece.members, all).frame].sightings[0])
   Joiner { order, endings: Endings(satellite, possible) }
 }
 
-fn Joiner.link(self, all: [Frame], spanned: Spans, piece: [Numbered]) -> Link? {
+fn Joiner.link(self, all: [Frame], spanned: Spans, piece: [Numbered], barred: [Size]) -> Link? {
   first = @order.first(piece, all)
   to = all[first.frame].sightings[0]
-  run = try @endings.run_before(to)
+  run = try @endings.run_before(to, barred)
   last = @lasts[run]
   from = all[last.frame].sightings[0]
 
@@ -93,22 +153,35 @@ fn Joiner.add(edit self, all: [Frame], run: Size, at: Size, piece: [Numbered]) {
   }
 }
 
-// Puts together the pieces of each run that another interrupted. They're matched by the ends that
-// the preview shows. Failing that, they're matched by the frames that `unwrap` would have compared
-// if nothing had come between, or else a stray frame could still hide a gap.
-fn join(satellite: Satellite, all: [Frame], take pieces: List<Members>) -> List<Members> {
+// Puts together the pieces of each run that another interrupted. A strand always stays in one run.
+// Other pieces are matched by the ends that the preview shows. Failing that, they're matched by the
+// frames that would have been compared if nothing had come between, or else a stray frame could
+// still hide a gap.
+fn join(
+  satellite: Satellite,
+  all: [Frame],
+  strands: Strands,
+  take pieces: List<Piece>,
+) -> List<Members> {
   spanned = Spans(all)
   var by_count = Joiner(:by_count, satellite, all, pieces)
   var by_time = Joiner(:by_time, satellite, all, pieces)
-  var runs = List<Members>()
+  var runs = List<Members>(), homes = Homes(strands)
   for at, edit piece in pieces {
-    link = by_count.link(all, spanned, piece)
-      else by_time.link(all, spanned, piece)
+    var members = replace(edit piece.members, [])
+    barred = piece.starts.flat_map(start => homes.rival_runs(start.frame))
+    link = homes.link(members[0])
+      else by_count.link(all, spanned, members, barred)
+      else by_time.link(all, spanned, members, barred)
+      else homes.link_to_forerunner(piece.starts, barred)
       else Link { run: runs.size, shift: 0 }
-    for edit member in piece { member.number += link.shift }
-    by_count.add(all, link.run, at, piece)
-    by_time.add(all, link.run, at, piece)
-    members = replace(edit piece, [])
+    for edit member in members {
+      member.number += link.shift
+      homes.add(link.run, member)
+    }
+
+    by_count.add(all, link.run, at, members)
+    by_time.add(all, link.run, at, members)
     if link.run == runs.size { runs.push(members) } else { runs[link.run].append(members) }
   }
 
@@ -166,7 +239,8 @@ pub fn find(satellite: Satellite, all: [Frame]) -> List<Run> {
     return varying.line_up(satellite, all).map(run => summarize_varying(satellite, run))
   }
 
-  joined = join(satellite, all, unwrap(satellite, all))
+  strands = Strands(satellite, all)
+  joined = join(satellite, all, strands, unwrap(satellite, all, strands))
   var runs = List<Run>()
   for members in take joined { runs.push(summarize(satellite, all, members)) }
   runs

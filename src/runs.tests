@@ -2,6 +2,7 @@ import random
 import ./clocks { Receipt }
 import ./helpers { aurora, bursty, heard, pass }
 import ./sky { Sky }
+import ./ties { Position }
 
 fn runs_of(sightings: [Sighting], satellite: Satellite = aurora) -> List<Run> {
   find(satellite, frames.group(sightings, satellite.tolerance))
@@ -246,8 +247,30 @@ test "stations that hear one pass but have no copies in common each show as they
   }
 }
 
+// The link that gives a frame this position in a strand, if some run has that strand.
+fn model_home(strands: Strands, runs: [Members], member: Numbered, wanted: Position) -> Link? {
+  for run, members in runs {
+    last = members.last_where(each => strands.positions[each.frame].strand == wanted.strand)
+      else continue
+    further = wanted.number - strands.positions[last.frame].number
+    return Link { run, shift: last.number + further - member.number }
+  }
+
+  none
+}
+
 // A slow model of joining, which tries every earlier run and every download.
-fn model_link(satellite: Satellite, all: [Frame], runs: [Members], piece: Members) -> Link? {
+fn model_link(
+  satellite: Satellite,
+  all: [Frame],
+  strands: Strands,
+  runs: [Members],
+  piece: Members,
+) -> Link? {
+  positions = strands.positions
+  if model_home(strands, runs, piece[0], positions[piece[0].frame]) is some(link) { return link }
+  rivals = piece.flat_map(member => strands.all[positions[member.frame].strand].rivals)
+  is_barred = runs.map(members => members.any(member => rivals.has(positions[member.frame].strand)))
   for is_by_count in [true, false] {
     ordered = (runs + [piece]).map(members => {
       members.sorted_by(
@@ -262,7 +285,7 @@ fn model_link(satellite: Satellite, all: [Frame], runs: [Members], piece: Member
       last = members[members.size - 1]
       from = all[last.frame].sightings[0]
       step = counter.step(satellite, from, to)
-      if to.time <= from.time or not step.is_on_time(satellite) { continue }
+      if is_barred[run] or to.time <= from.time or not step.is_on_time(satellite) { continue }
       before = all.filter(frame => frame.time() <= from.time).flat_map(frame => frame.holders())
       after = all.filter(frame => frame.time() >= to.time).flat_map(frame => frame.holders())
       if before.any(file => after.has(file)) {
@@ -271,6 +294,16 @@ fn model_link(satellite: Satellite, all: [Frame], runs: [Members], piece: Member
     }
 
     if links.min() is some((_, run, shift)) { return Link { run, shift } }
+  }
+
+  for member in piece {
+    position = positions[member.frame]
+    for zero in strands.all[position.strand].forerunners {
+      wanted = Position { ..zero, number: zero.number + position.number }
+      if model_home(strands, runs, member, wanted) is some(link) and not is_barred[link.run] {
+        return link
+      }
+    }
   }
 
   none
@@ -286,8 +319,9 @@ test "runs are joined as the slow model joins them" (seed: u32) {
 
   all = frames.group(sightings, satellite.tolerance)
   var runs = List<List<Numbered>>()
-  for piece in unwrap(satellite, all) {
-    match model_link(satellite, all, runs, piece) {
+  strands = Strands(satellite, all)
+  for piece in unwrap(satellite, all, strands).map(each => each.members) {
+    match model_link(satellite, all, strands, runs, piece) {
       none => runs.push(piece)
       some(link) =>
         runs[link.run] += piece.map(each => Numbered { ..each, number: each.number + link.shift })

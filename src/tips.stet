@@ -54,6 +54,12 @@ pub fn Tips.set(edit self, tip: Tip) {
   }
 }
 
+// Returns none if the run is over.
+pub fn Tips.get(self, run: Size) -> Tip? {
+  if @current?.run == run { return @current }
+  try @waiting.get(run)
+}
+
 // Visits the tips that this frame is in step with.
 pub fn Tips.each_in_step(self, next: Sighting, visit: fn(Tip)) {
   if @current is some(tip) and counter.step(@satellite, tip.sighting, next).is_on_time(@satellite) {

@@ -1,0 +1,168 @@
+// Finds the frames of a steady satellite that belong together, whichever clocks are wrong.
+//
+// A *streak* is frames of one download that are each in step with the one before, by that
+// download's own times. A *strand* is streaks that have frames in common.
+import ./counter
+import ./endings { Endings }
+import ./frames { Frame, Sighting }
+import ./satellites { Satellite }
+import ./ties { Position, Ties }
+import ./tips
+
+pub data Strand {
+  // Those that have one of its frames by another clock.
+  rivals: List<Size> = [],
+  // Those that it goes on from, by a download's own times, with strays or a restart in between.
+  // Each is given as where this one's number 0 would be.
+  forerunners: List<Position> = [],
+}
+
+pub data Strands {
+  all: List<Strand>,
+  // One for each frame.
+  positions: List<Position>,
+  // Each download's last frame by the counter, in order of their own times.
+  download_ends: List<Sighting>,
+}
+
+// One download's copy of a frame, and that frame's position in the list of frames.
+data Heard { frame: Size, sighting: Sighting }
+
+data Mark { position: Position, sighting: Sighting }
+data Streak { first: Mark, latest: Mark }
+
+// Where the next frame comes, if it's in step with this one.
+fn Mark.position_of(self, satellite: Satellite, next: Sighting) -> Position? {
+  step = counter.step(satellite, @sighting, next)
+  if not step.is_on_time(satellite) { return none }
+  Position { ..@position, number: @position.number + step.frames }
+}
+
+fn Streak.is_lone(self) -> Bool { @first == @latest }
+
+data Finder {
+  satellite: Satellite,
+  ties: Ties,
+  positions: List<Position?>,
+  // A streak's first frame, and where it would come in its forerunner.
+  resumptions: List<(Position, Position)> = [],
+  download_ends: List<Sighting> = [],
+}
+
+// The download's frames are in order of its own times.
+fn Finder.add_streaks(edit self, download: [Heard]) -> List<Streak> {
+  var streaks = List<Streak>(), end: Mark? = none
+  for Heard { frame, sighting } in download {
+    if edit streaks.last() is some(streak)
+        and streak.latest.position_of(@satellite, sighting) is some(position) {
+      streak.latest = Mark { position, sighting }
+    } else {
+      position = Position { strand: @ties.add_strand(), number: sighting.counter }
+      streaks.push(Streak {
+        first: Mark { position, sighting },
+        latest: Mark { position, sighting },
+      })
+
+      end = none
+    }
+
+    mark = streaks[streaks.size - 1].latest
+    if mark.position.number >= (end else mark).position.number { end = mark }
+    match @positions[frame] {
+      none => @positions[frame] = mark.position
+      some(known) => @ties.tie(known, mark.position)
+    }
+  }
+
+  if end is some(last) { @download_ends.push(last.sighting) }
+  streaks
+}
+
+// Finds which of one download's streaks go on from which. Those that strays only interrupt for a
+// moment are one strand, but two lone frames may well be strays that happen to fit.
+fn Finder.connect(edit self, streaks: [Streak]) {
+  var endings = Endings(@satellite, streaks.map(streak => streak.latest.sighting))
+  var lasts = List<Size>()
+  for at, streak in streaks {
+    Mark { position, sighting } = streak.first
+    run = endings.run_before(sighting) else lasts.size
+    endings.set(run, candidate: at)
+    if run == lasts.size {
+      lasts.push(at)
+      continue
+    }
+
+    previous = streaks[replace(edit lasts[run], at)]
+    resumed = previous.latest.position_of(@satellite, sighting) else panic("they're in step")
+    if tips.is_long_silence(@satellite, sighting.time - previous.latest.sighting.time)
+        or (previous.is_lone() and streak.is_lone()) {
+      @resumptions.push((position, resumed))
+    } else {
+      @ties.tie(resumed, position)
+    }
+  }
+}
+
+fn by_download(all: [Frame]) -> Map<Size, List<Heard>> {
+  var downloads = Map<Size, List<Heard>>()
+  for frame, copies in all {
+    for sighting in copies.sightings {
+      downloads.get_or_insert(sighting.file, []).push(Heard { frame, sighting })
+    }
+  }
+
+  downloads
+}
+
+// If any two of their frames are in step, two stations' times for one frame are at most this many
+// tolerances apart: one for that step, and one for each station's rough times.
+const rival_reach = 3
+
+// The strands that have the same frame from different downloads, at times too far apart for copies.
+// The frames are in order of counter, and then of time.
+fn find_rivals(satellite: Satellite, all: [Frame], positions: [Position]) -> Set<(Size, Size)> {
+  var pairs = Set<(Size, Size)>()
+  for at, frame in all {
+    for later in at + 1..all.size {
+      twin = all[later]
+      if twin.sightings[0].counter != frame.sightings[0].counter
+          or twin.time() - frame.time() > satellite.tolerance * rival_reach {
+        break
+      }
+
+      pair = (positions[at].strand, positions[later].strand)
+      if pair.0 == pair.1 or pairs.has(pair) { continue }
+      if frame.sightings.all(a => twin.sightings.all(b => a.file != b.file)) { _ = pairs.add(pair) }
+    }
+  }
+
+  pairs
+}
+
+pub fn Strands.new(satellite: Satellite, all: [Frame]) -> Strands {
+  var finder = Finder { satellite, ties: Ties(), positions: List.filled(all.size, none) }
+  var downloads = by_download(all)
+  for _, edit download in downloads {
+    download.sort_by_int(each => each.sighting.time.micros())
+    finder.connect(finder.add_streaks(download))
+  }
+
+  positions =
+    finder.positions.map(found => finder.ties.resolve(found else panic("a frame has a copy")))
+  var strands = List.filled(finder.ties.count(), Strand {})
+  for (a, b) in find_rivals(satellite, all, positions) {
+    strands[a].rivals.push(b)
+    strands[b].rivals.push(a)
+  }
+
+  for (first, resumed) in finder.resumptions {
+    (here, there) = (finder.ties.resolve(first), finder.ties.resolve(resumed))
+    strands[here.strand].forerunners.push(Position { ..there, number: there.number - here.number })
+  }
+
+  Strands {
+    all: strands,
+    positions,
+    download_ends: finder.download_ends.sorted_by(end => end.time),
+  }
+}
