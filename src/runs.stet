@@ -4,7 +4,7 @@ import ./endings { Endings }
 import ./frames { Frame, Sighting }
 import ./gaps { Gap }
 import ./lineup { Lineup }
-import ./satellites { Satellite, nanoseconds }
+import ./satellites { Satellite }
 import ./spans { Spans }
 import ./strands { Strands }
 import ./tips { Tip, Tips }
@@ -188,9 +188,52 @@ fn join(
   runs
 }
 
-fn summarize(satellite: Satellite, all: [Frame], take members: Members) -> Run {
-  wraps_at = satellite.wraps_at
+// For each download, the positions of the first and last of these members that it has.
+fn download_ranges(all: [Frame], members: [Numbered]) -> Map<Size, (Size, Size)> {
+  var ranges = Map<Size, (Size, Size)>()
+  for at, member in members {
+    for sighting in all[member.frame].sightings {
+      ranges.get_or_insert(sighting.file, (at, at)).1 = at
+    }
+  }
+
+  ranges
+}
+
+// Where two clocks are close, a station's download can go to one run, and its next to another. That
+// run would call the first download missing, so it's cut in two there. Each part is in order of
+// number.
+fn cut_at_false_gaps(
+  satellite: Satellite,
+  all: [Frame],
+  strands: Strands,
+  take members: Members,
+) -> List<Members> {
   members.sort_by(member => member.number)
+  var cuts = List<Size>()
+  for at in 1..members.size {
+    missing = members[at].number - members[at - 1].number - 1
+    if missing > 0
+        and strands.has_end_before(satellite, all[members[at].frame].sightings[0], missing) {
+      cuts.push(at)
+    }
+  }
+
+  if cuts.is_empty() { return [members] }
+  ranges = download_ranges(all, members)
+  var parts = List<Members>()
+  for at in reverse cuts {
+    // A download's own gap is always shown.
+    if not ranges.any((_, range) => range.0 < at <= range.1) { parts.push(members.split_off(at)) }
+  }
+
+  parts.push(members)
+  parts
+}
+
+// The members are in order of number.
+fn summarize(satellite: Satellite, all: [Frame], members: [Numbered]) -> Run {
+  wraps_at = satellite.wraps_at
   var gaps = List<Gap>()
   for at in 1..members.size {
     previous = members[at - 1]
@@ -241,7 +284,14 @@ pub fn find(satellite: Satellite, all: [Frame]) -> List<Run> {
 
   strands = Strands(satellite, all)
   joined = join(satellite, all, strands, unwrap(satellite, all, strands))
-  var runs = List<Run>()
-  for members in take joined { runs.push(summarize(satellite, all, members)) }
-  runs
+  var runs = List<((i128, Size), Run)>()
+  for members in take joined {
+    for part in cut_at_false_gaps(satellite, all, strands, members) {
+      began = Order.by_time.rank(Order.by_time.first(part, all), all)
+      runs.push((began, summarize(satellite, all, part)))
+    }
+  }
+
+  runs.sort_by(((began, _)) => began)
+  runs.map(((_, run)) => run)
 }

@@ -328,7 +328,7 @@ test "runs are joined as the slow model joins them" (seed: u32) {
     }
   }
 
-  expect find(satellite, all) == runs.map(members => summarize(satellite, all, members))
+  expect join(satellite, all, strands, unwrap(satellite, all, strands)) == runs
 }
 
 test "every frame is in one run, whatever its counter and time" (
