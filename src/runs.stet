@@ -39,12 +39,11 @@ fn Homes.link(self, member: Numbered) -> Link? {
   Link { run: home.run, shift: home.shift + position.number - member.number }
 }
 
-fn Homes.link_to_forerunner(self, members: [Numbered], barred: [Size]) -> Link? {
+fn Homes.link_to_kin(self, members: [Numbered]) -> Link? {
   for member in members {
     position = @strands.positions[member.frame]
-    for zero in @strands.all[position.strand].forerunners {
+    for zero in @strands.all[position.strand].kin {
       home = @links[zero.strand] else continue
-      if barred.has(home.run) { continue }
       return Link {
         run: home.run,
         shift: home.shift + zero.number + position.number - member.number,
@@ -55,9 +54,11 @@ fn Homes.link_to_forerunner(self, members: [Numbered], barred: [Size]) -> Link? 
   none
 }
 
-// The runs that have some of this frame's strand by another clock.
+// The runs that have some of this frame's strand by another clock, and none of its kin.
 fn Homes.rival_runs(self, frame: Size) -> List<Size> {
-  @strands.all[@strands.positions[frame].strand].rivals.filter_map(rival => @links[rival]?.run)
+  strand = @strands.all[@strands.positions[frame].strand]
+  own = strand.kin.filter_map(zero => @links[zero.strand]?.run)
+  strand.rivals.filter_map(rival => @links[rival]?.run).filter(run => not own.has(run))
 }
 
 // The run that a strand's first frame goes to: the nearest by the counter, then the one that it's
@@ -173,7 +174,7 @@ fn join(
     link = homes.link(members[0])
       else by_count.link(all, spanned, members, barred)
       else by_time.link(all, spanned, members, barred)
-      else homes.link_to_forerunner(piece.starts, barred)
+      else homes.link_to_kin(piece.starts)
       else Link { run: runs.size, shift: 0 }
     for edit member in members {
       member.number += link.shift

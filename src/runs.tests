@@ -69,6 +69,28 @@ test "so does one that's just beyond the tolerance for a whole pass" {
   expect outline(a + b) == ["0-87 w2", "0-87 w2"]
 }
 
+test "a stray doesn't hide a gap whose edges the preview shows by different clocks" {
+  a = [heard(0, 0, 0), heard(0, 1, 1000)]
+  b = [heard(1, 1, 3000), heard(1, 100, 10_000), heard(1, 20, 23_000), heard(1, 21, 24_000)]
+  expect outline(a[..] + b) == ["0-21 w0 [2-19 18]", "100-100 w0"]
+
+  // By the other clock, the frames after the gap are heard first.
+  late = [
+    heard(1, 0, 4000),
+    heard(1, 100, 5000),
+    heard(1, 2, 5750),
+    heard(1, 200, 6000),
+    heard(1, 3, 6500),
+  ]
+  expect outline(late[..] + [heard(0, 2, 3750)]) == ["0-3 w0 [1-1 1]", "100-100 w0", "200-200 w0"]
+}
+
+test "nor one whose edges another clock has too" {
+  a = [heard(0, 2, 5000), heard(0, 3, 6250), heard(0, 100, 10_000), heard(0, 10, 13_750)]
+  others = [heard(1, 2, 7500), heard(1, 10, 15_500)]
+  expect outline(a[..] + others) == ["2-10 w0 [4-9 6]", "100-100 w0"]
+}
+
 test "slow drift doesn't look like a restart" {
   expect outline(List.filled_by(1000, at => heard(0, u8.wrap(at), at * 1010))) == ["0-231 w3"]
 }
@@ -269,8 +291,15 @@ fn model_link(
 ) -> Link? {
   positions = strands.positions
   if model_home(strands, runs, piece[0], positions[piece[0].frame]) is some(link) { return link }
-  rivals = piece.flat_map(member => strands.all[positions[member.frame].strand].rivals)
-  is_barred = runs.map(members => members.any(member => rivals.has(positions[member.frame].strand)))
+  is_barred = runs.map(members => {
+    held = members.map(member => positions[member.frame].strand)
+    piece.any(member => {
+      strand = strands.all[positions[member.frame].strand]
+      strand.rivals.any(rival => held.has(rival))
+        and not strand.kin.any(zero => held.has(zero.strand))
+    })
+  })
+
   for is_by_count in [true, false] {
     ordered = (runs + [piece]).map(members => {
       members.sorted_by(
@@ -298,11 +327,9 @@ fn model_link(
 
   for member in piece {
     position = positions[member.frame]
-    for zero in strands.all[position.strand].forerunners {
+    for zero in strands.all[position.strand].kin {
       wanted = Position { ..zero, number: zero.number + position.number }
-      if model_home(strands, runs, member, wanted) is some(link) and not is_barred[link.run] {
-        return link
-      }
+      if model_home(strands, runs, member, wanted) is some(link) { return link }
     }
   }
 

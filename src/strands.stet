@@ -12,9 +12,9 @@ import ./tips
 pub data Strand {
   // Those that have one of its frames by another clock.
   rivals: List<Size> = [],
-  // Those that it goes on from, by a download's own times, with strays or a restart in between.
+  // Those that it's in step with, by one download's own times, across strays or a restart.
   // Each is given as where this one's number 0 would be.
-  forerunners: List<Position> = [],
+  kin: List<Position> = [],
 }
 
 pub data Strands {
@@ -44,7 +44,7 @@ data Finder {
   satellite: Satellite,
   ties: Ties,
   positions: List<Position?>,
-  // A streak's first frame, and where it would come in its forerunner.
+  // A streak's first frame, and where it would come in the streak that it goes on from.
   resumptions: List<(Position, Position)> = [],
   download_ends: List<Sighting> = [],
 }
@@ -157,7 +157,8 @@ pub fn Strands.new(satellite: Satellite, all: [Frame]) -> Strands {
 
   for (first, resumed) in finder.resumptions {
     (here, there) = (finder.ties.resolve(first), finder.ties.resolve(resumed))
-    strands[here.strand].forerunners.push(Position { ..there, number: there.number - here.number })
+    strands[here.strand].kin.push(Position { ..there, number: there.number - here.number })
+    strands[there.strand].kin.push(Position { ..here, number: here.number - there.number })
   }
 
   Strands {
