@@ -13,12 +13,15 @@ test "the run that's found is the one that trying every run finds" (seed: u32) {
     if run == lasts.size { lasts.push(sighting) } else { lasts[run] = sighting }
 
     for next in possible {
+      barred: List<Size> = List.filled_by(rng.below(3), _ => rng.below(lasts.size))
       fitting = List.filled_by(lasts.size, at => at).filter(at => {
         lasts[at].time < next.time
+          and not barred.has(at)
           and counter.step(satellite, lasts[at], next).is_on_time(satellite)
       })
 
-      expect endings.run_before(next) == fitting.min_by(at => (next.time - lasts[at].time, at))
+      expect endings.run_before(next, barred)
+        == fitting.min_by(at => (next.time - lasts[at].time, at))
     }
   }
 }

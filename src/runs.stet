@@ -4,106 +4,13 @@ import ./endings { Endings }
 import ./frames { Frame, Sighting }
 import ./gaps { Gap }
 import ./lineup { Lineup }
+import ./pieces { Homes, Link, Members, Numbered, Piece, unwrap }
 import ./satellites { Satellite }
 import ./spans { Spans }
 import ./strands { Strands }
-import ./tips { Tip, Tips }
 import ./varying
 
 pub data Run { first: Sighting, last: Sighting, wraps: i128, frames: Size, gaps: List<Gap> }
-
-// A frame's unwrapped counter, and its position in the list of frames.
-data Numbered { number: i128, frame: Size }
-type Members = List<Numbered>
-
-// The run that a strand or a piece belongs to, and what to add to its numbers so that they follow
-// on.
-data Link { run: Size, shift: i128 }
-
-// The run that each strand is in so far.
-data Homes { strands: read Strands, links: List<Link?> }
-
-fn Homes.new(strands: Strands) -> Homes {
-  Homes { strands, links: List.filled(strands.all.size, none) }
-}
-
-fn Homes.add(edit self, run: Size, member: Numbered) {
-  position = @strands.positions[member.frame]
-  @links[position.strand] = Link { run, shift: member.number - position.number }
-}
-
-// The link that puts this frame with the rest of its strand.
-fn Homes.link(self, member: Numbered) -> Link? {
-  position = @strands.positions[member.frame]
-  home = try @links[position.strand]
-  Link { run: home.run, shift: home.shift + position.number - member.number }
-}
-
-fn Homes.link_to_kin(self, members: [Numbered]) -> Link? {
-  for member in members {
-    position = @strands.positions[member.frame]
-    for zero in @strands.all[position.strand].kin {
-      home = @links[zero.strand] else continue
-      return Link {
-        run: home.run,
-        shift: home.shift + zero.number + position.number - member.number,
-      }
-    }
-  }
-
-  none
-}
-
-// The runs that have some of this frame's strand by another clock, and none of its kin.
-fn Homes.rival_runs(self, frame: Size) -> List<Size> {
-  strand = @strands.all[@strands.positions[frame].strand]
-  own = strand.kin.filter_map(zero => @links[zero.strand]?.run)
-  strand.rivals.filter_map(rival => @links[rival]?.run).filter(run => not own.has(run))
-}
-
-// The run that a strand's first frame goes to: the nearest by the counter, then the one that it's
-// most in step with, and then the one that began last.
-fn nearest_run(satellite: Satellite, live: Tips, next: Sighting, barred: [Size]) -> Size? {
-  var best: (i128, i128, Int)? = none
-  live.each_in_step(next, tip => {
-    step = counter.step(satellite, tip.sighting, next)
-    rank = (-step.frames.abs(), -step.slip, Int(tip.run))
-    if not barred.has(tip.run) and rank >= (best else rank) { best = rank }
-  })
-
-  (try best).2
-}
-
-// Part of a run that was heard without interruption. `starts` has its first frame from each strand.
-data Piece { members: Members = [], starts: Members = [] }
-
-// A strand stays in one piece until that's over, and only `join` can resume it.
-fn unwrap(satellite: Satellite, all: [Frame], strands: Strands) -> List<Piece> {
-  var pieces = List<Piece>(), live = Tips(satellite), homes = Homes(strands)
-  for frame in frames.in_order_of_time(all) {
-    sighting = all[frame].sightings[0]
-    var member = Numbered { number: sighting.counter, frame }, run = pieces.size
-    home = homes.link(member)
-    if home is some(link) { member.number += link.shift }
-    wanted = home?.run else nearest_run(satellite, live, sighting, homes.rival_runs(frame))
-    if wanted is some(piece) and live.get(piece) is some(tip) {
-      run = piece
-
-      // It's measured from the latest frame if it can be, so that a slow drift doesn't add up.
-      step = counter.step(satellite, tip.sighting, sighting)
-      if step.is_on_time(satellite) { member.number = tip.number + step.frames }
-    } else {
-      pieces.push(Piece {})
-    }
-
-    if home?.run != run { pieces[run].starts.push(member) }
-    pieces[run].members.push(member)
-    homes.add(run, member)
-    live.set(Tip { run, number: member.number, sighting })
-  }
-
-  pieces
-}
 
 // Which of a run's frames are its first and last. Rough times can make the two orders differ.
 type Order = by_count | by_time
@@ -115,12 +22,15 @@ fn Order.rank(self, member: Numbered, all: [Frame]) -> (i128, Size) {
   }
 }
 
-fn Order.first(self, members: [Numbered], all: [Frame]) -> Numbered {
-  members.min_by(member => @rank(member, all)) else panic("a run has a frame")
+// A piece's members are in order of time already.
+fn Order.first(self, piece: [Numbered], all: [Frame]) -> Numbered {
+  if self is :by_time { return piece[0] }
+  piece.min_by(member => @rank(member, all)) else panic("a run has a frame")
 }
 
-fn Order.last(self, members: [Numbered], all: [Frame]) -> Numbered {
-  members.max_by(member => @rank(member, all)) else panic("a run has a frame")
+fn Order.last(self, piece: [Numbered], all: [Frame]) -> Numbered {
+  if self is :by_time { return piece[piece.size - 1] }
+  piece.max_by(member => @rank(member, all)) else panic("a run has a frame")
 }
 
 // The last frame of each run so far, in one order.
@@ -288,7 +198,8 @@ pub fn find(satellite: Satellite, all: [Frame]) -> List<Run> {
   var runs = List<((i128, Size), Run)>()
   for members in take joined {
     for part in cut_at_false_gaps(satellite, all, strands, members) {
-      began = Order.by_time.rank(Order.by_time.first(part, all), all)
+      began =
+        part.map(member => Order.by_time.rank(member, all)).min() else panic("a run has a frame")
       runs.push((began, summarize(satellite, all, part)))
     }
   }

@@ -69,6 +69,18 @@ test "so does one that's just beyond the tolerance for a whole pass" {
   expect outline(a + b) == ["0-87 w2", "0-87 w2"]
 }
 
+test "each station keeps its run when both begin a new download by their own clocks" {
+  a = pass(0, 0, 8, 0) + [heard(0, 9, 9500), heard(1, 10, 11_000)] + pass(1, 11, 20, 11_500)
+  b = pass(2, 0, 7, 3000) + [heard(3, 8, 11_500)] + pass(3, 9, 20, 12_500)
+  expect outline(a + b) == ["0-20 w0", "0-20 w0"]
+}
+
+test "frames heard meanwhile count the laps, if a slow drift adds up to one in a download's silence" {
+  drifting = List.filled_by(1025, at => heard(0, u8.wrap(at), at * 1250))
+  sparse = [heard(1, 0, 0), heard(1, 0, 1_280_000), heard(1, 1, 1_281_250)]
+  expect outline(drifting + sparse) == ["0-1 w4"]
+}
+
 test "a stray doesn't hide a gap whose edges the preview shows by different clocks" {
   a = [heard(0, 0, 0), heard(0, 1, 1000)]
   b = [heard(1, 1, 3000), heard(1, 100, 10_000), heard(1, 20, 23_000), heard(1, 21, 24_000)]
