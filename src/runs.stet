@@ -80,12 +80,16 @@ fn join(
   var runs = List<Members>(), homes = Homes(strands)
   for at, edit piece in pieces {
     var members = replace(edit piece.members, [])
-    barred = piece.starts.flat_map(start => homes.rival_runs(start.frame))
-    link = homes.link(members[0])
-      else by_count.link(all, spanned, members, barred)
-      else by_time.link(all, spanned, members, barred)
-      else homes.link_to_kin(piece.starts)
-      else Link { run: runs.size, shift: 0 }
+
+    // A strand may be resumed a great many times, so its rivals are only looked at when it's new.
+    link = homes.link(members[0]) else {
+      barred = piece.starts.flat_map(start => homes.rival_runs(start.frame))
+      by_count.link(all, spanned, members, barred)
+        else by_time.link(all, spanned, members, barred)
+        else homes.link_to_kin(piece.starts)
+        else Link { run: runs.size, shift: 0 }
+    }
+
     for edit member in members {
       member.number += link.shift
       homes.add(link.run, member)
@@ -124,10 +128,9 @@ fn cut_at_false_gaps(
   var cuts = List<Size>()
   for at in 1..members.size {
     missing = members[at].number - members[at - 1].number - 1
-    if missing > 0
-        and strands.has_end_before(satellite, all[members[at].frame].sightings[0], missing) {
-      cuts.push(at)
-    }
+    if missing <= 0 { continue }
+    (from, to) = (all[members[at - 1].frame].sightings[0], all[members[at].frame].sightings[0])
+    if from.file != to.file and strands.has_end_before(satellite, to, missing) { cuts.push(at) }
   }
 
   if cuts.is_empty() { return [members] }

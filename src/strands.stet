@@ -5,7 +5,7 @@
 import ./counter
 import ./endings { Endings }
 import ./frames { Frame, Sighting }
-import ./satellites { Satellite, nanoseconds }
+import ./satellites { Counter, Satellite, nanoseconds }
 import ./ties { Position, Ties }
 import ./tips
 
@@ -26,7 +26,8 @@ pub data Strands {
 }
 
 // One download's copy of a frame, and that frame's position in the list of frames.
-data Heard { frame: Size, sighting: Sighting }
+// Every copy has one, so it leaves out what a step doesn't need.
+data Heard { frame: Size, counter: Counter, time: Moment }
 
 data Mark { position: Position, sighting: Sighting }
 data Streak { first: Mark, latest: Mark }
@@ -50,9 +51,10 @@ data Finder {
 }
 
 // The download's frames are in order of its own times.
-fn Finder.add_streaks(edit self, download: [Heard]) -> List<Streak> {
+fn Finder.add_streaks(edit self, file: Size, download: [Heard]) -> List<Streak> {
   var streaks = List<Streak>(), end: Mark? = none
-  for Heard { frame, sighting } in download {
+  for heard in download {
+    sighting = Sighting { file, counter: heard.counter, time: heard.time, digest: [0; 32] }
     if edit streaks.last() is some(streak)
         and streak.latest.position_of(@satellite, sighting) is some(position) {
       streak.latest = Mark { position, sighting }
@@ -68,8 +70,8 @@ fn Finder.add_streaks(edit self, download: [Heard]) -> List<Streak> {
 
     mark = streaks[streaks.size - 1].latest
     if mark.position.number >= (end else mark).position.number { end = mark }
-    match @positions[frame] {
-      none => @positions[frame] = mark.position
+    match @positions[heard.frame] {
+      none => @positions[heard.frame] = mark.position
       some(known) => @ties.tie(known, mark.position)
     }
   }
@@ -107,7 +109,8 @@ fn by_download(all: [Frame]) -> Map<Size, List<Heard>> {
   var downloads = Map<Size, List<Heard>>()
   for frame, copies in all {
     for sighting in copies.sightings {
-      downloads.get_or_insert(sighting.file, []).push(Heard { frame, sighting })
+      heard = Heard { frame, counter: sighting.counter, time: sighting.time }
+      downloads.get_or_insert(sighting.file, []).push(heard)
     }
   }
 
@@ -132,7 +135,8 @@ fn find_rivals(satellite: Satellite, all: [Frame], positions: [Position]) -> Set
 
       pair = (positions[at].strand, positions[later].strand)
       if pair.0 == pair.1 or pairs.has(pair) { continue }
-      if frame.sightings.all(a => twin.sightings.all(b => a.file != b.file)) { _ = pairs.add(pair) }
+      holders = frame.holders()
+      if not twin.holders().any(file => holders.has(file)) { _ = pairs.add(pair) }
     }
   }
 
@@ -142,9 +146,9 @@ fn find_rivals(satellite: Satellite, all: [Frame], positions: [Position]) -> Set
 pub fn Strands.new(satellite: Satellite, all: [Frame]) -> Strands {
   var finder = Finder { satellite, ties: Ties(), positions: List.filled(all.size, none) }
   var downloads = by_download(all)
-  for _, edit download in downloads {
-    download.sort_by_int(each => each.sighting.time.micros())
-    finder.connect(finder.add_streaks(download))
+  for file, edit download in downloads {
+    download.sort_by_int(each => each.time.micros())
+    finder.connect(finder.add_streaks(file, download))
   }
 
   positions =
