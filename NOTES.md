@@ -2,6 +2,7 @@
 
 ## Open questions about the spec
 - **Should a download that has already moved still protect its ending?** It's taken not to, since the rule says "in the archive". So once the last indexed `.bin` has left, even in a prune that was interrupted, the next run may move a `p.bin` with no index along with a redundant `p.raw`. Avoiding that would mean reading the destination, which a preview isn't given.
+- **After a stray in its download, should a frame go back to that download's run, or to the run that was heard last?** It's taken to be the one heard last, as the rule for joining says. It only matters where two clocks are close enough for the frame to fit both, and can then hide a gap, or part of one.
 
 ## Rules that must always hold
 1. Every good frame that I had before pruning is still in my archive afterward.
@@ -19,16 +20,20 @@
 13. If a prune is interrupted, running the same command again leaves none of those companions behind.
 14. A file with a download's ending never moves as a companion.
 15. Prunes at once lose no frame, even if one archive is inside the other.
+16. If each download of a steady satellite is in step by its own times, a wrong clock neither hides a gap that a download spans, nor calls a frame missing that every station received. Errors of about whole laps are excepted.
 
 ## Other rules
-- A steady satellite's restart is *unclear* if, from one good row of an index to the next, the counter doesn't advance in step with the times, but is within three tolerances of doing so. A repeated or out-of-order row counts. At either pace, it's also unclear if any two good rows of one index have the same counter, and times within three tolerances, as when the times are too coarse to tell laps apart. Every file with a frame within three tolerances of those rows stays.
+- A steady satellite's restart is *unclear* if, from one good row of an index to the next, the counter doesn't advance in step with the times, but is within three tolerances of doing so. A repeated or out-of-order row counts. At either pace, it's also unclear if any two good rows of one index have the same counter, and times within three tolerances, as when the times are too coarse to tell laps apart. Every file with a frame within three tolerances of those rows, or between them, stays.
 - In a disagreement, every file with a copy of that frame stays, even if most agree.
 - Copies also disagree if a chain of close times links two that are further apart than the tolerance.
-- A station whose clock is out by more than the tolerance gets a run of its own, except where a varying satellite's frames happen to fit. Its frames aren't compared with the others'.
+- A station whose clock is out by more than the tolerance gets a run of its own, except where a varying satellite's frames happen to fit. Its frames aren't compared with the others', so its run shows its own gaps. If some of its frames do count as copies of theirs, a steady satellite has one run for them all, which counts each of the other frames once for each clock.
 - A steady satellite's counter that pauses between passes, or drifts by more than the tolerance during a silence, begins a new run. A restart that happens to fit the old count is shown as a gap or a wrap. Runs and gaps are only reported, and don't decide which files stay.
+- Frames of a steady satellite are in one run if a download has them one after the other and in step, by its own times. Failing any other way to join, that holds across strays too.
+- A download that has no frame in common with a steady run doesn't join it if they have one counter at times within three tolerances, since their clocks then differ. Of several runs that are still being heard, it joins the nearest by the counter.
+- A steady run ends at a gap that no download has frames on both sides of, if another run's download ends inside it, in step with the frame after it.
 - If a steady satellite's run could join several, it joins the one that was heard last, and on a tie the one that began first. A joined run is one run in every way, including what may join it next. Runs are joined and numbered in the order that they began.
 - A download spans a silence by its frames' times as the preview shows them, which are the earliest that any station gave.
-- A stray frame that's in step with the frames on just one side of a gap becomes part of their run, so rule 9 doesn't cover it.
+- A stray frame that's in step with the frames on just one side of a gap may become part of their run, so rule 9 doesn't cover it.
 - Damaged frames count for nothing, so a download with no good frame is redundant, if its index lists every byte.
 - A damaged row only shows that an index reaches its download's end if no good row follows it. If it runs past that end, it also has to start inside the download, and be no longer than that index's longest good frame. Only then is it a partial last frame, and otherwise a row that runs past the end lists no bytes.
 - A damaged row of length 0 lists no bytes, but can show that an index reaches the end. The unlisted stretch before it still has to pass for a header (rule 8).

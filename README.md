@@ -22,6 +22,8 @@ Several ground stations hear the same satellite, so an archive of their download
 
 A *run* lasts from one restart to the next, and a *gap* is frames inside it that no station got intact. If a stray frame or a station with a wrong clock is heard while a steady satellite's run is silent, what follows still joins that run, so long as it's in step to within the tolerance, and some download *spans* the silence: its good frames of that satellite reach both ends or beyond. Joining never changes which files stay.
 
+A station whose clock is out by more than the tolerance gets a run of its own, with its own gaps. If some of its frames still count as copies of another station's, a steady satellite shows one run for both.
+
 With `--move-to`, it prints the same preview, and then moves each redundant file and its index to the same path under that folder:
 
     $ cp -R example tmp/archive
@@ -106,12 +108,19 @@ Time no longer tells how many laps went by. Where there was time for another lap
 - Across a restart that no index shows, frames with the same counter and bytes, and times within the tolerance, count as one.
 - A file that can't be checked takes no part in disagreements.
 - Another run can still hide a gap that no download spans, and a restart that happens to fit the old count shows as a gap.
+- A prune can move the only download that spans a gap, and later previews may then not show it.
+- A clock that's out by about a whole lap can hide a steady satellite's gap. One that's only just beyond the tolerance can still hide a gap or make one up if the downloads have strays too, or make one up if a station fills a gap in one download from another.
+- Strays that happen to fit each other show a false gap, at either pace.
+- At a varying pace, one wrong date in an index can make an unclear restart that lasts years, and keeps every file in that time.
 - At a varying pace, a restart that the counter could have reached by counting on isn't seen, and may show as a gap.
 - At a varying pace, a restart can still hide a later gap or make one up, unless one download has the old run's latest frame and two of the new run's, from before it counts past the old one's end. So one between passes can.
 - At a varying pace, a stray frame or a wrong clock can show a false gap or hide a real one, where frames happen to fit it.
 - `--companions` doesn't collect files whose download an earlier prune has already moved.
 - A download with no index still moves as a companion if its name fits, and no indexed download that's still in the archive has its ending, as with `p.raw.part` or `p.RAW`. And if a download ends in `.log`, no log moves.
 - If two sets tie in both files and bytes, the run after an interruption may choose the other one, and so keep a download whose companions have already moved.
+- A link to a redundant download is left dangling.
+- If a download is missing, and the destination has any file of that name with no index, a prune takes that for an interrupted move, and puts the index beside it.
+- Each set of files that disagree gets a line, so one bad station can flood the preview.
 - A command keeps one file open for each archive inside its own, so the system's hard limit on open files has to allow for them.
 - Nothing else should write to the archive during a prune, and no folder should be mounted twice inside it.
 
@@ -138,7 +147,7 @@ Proved of a varying satellite that keeps to its interval and tolerance, with no 
 - Given two of its frames in the order that they were sent, any that were missed between them make a gap or a possible gap. Its count is never too high, and is exact unless it's marked "at least". Putting the frames in that order, in one run, is only tested.
 
 Proved of companions, given the list of files with no index. Making that list is only tested:
-- A file on that list is chosen to move just when it's a regular file, is named after a redundant download in its folder, and isn't named after one that's kept or can't be checked.
+- A file on that list is chosen to move just when it's a regular file, doesn't have the ending of any indexed download that was found, is named after a redundant download in its folder, and isn't named after one that's kept or can't be checked.
 - No chosen file is a keeper, a redundant download, an index or satellites.csv. Without `--companions`, no companion moves.
 
 Proved of the moves:
@@ -156,10 +165,10 @@ Only tested:
 - Finding the downloads, gathering their readings, and parsing satellites.csv and the indexes. That includes which damaged rows are believed, noticing an index that was cut short, and the other reasons that a file can't be checked.
 - The whole command, against made-up stations that know what was sent, and many quick restarts, against a simulated satellite whose frames all have the same bytes.
 - That the set is the smallest possible, which is compared with trying every set. If more than 10 files that it has to choose among overlap at once, it may settle for a larger one.
-- The runs, the gaps and the preview's words. Joining, and a varying satellite's runs, are compared with slow models, and the gaps with what was really sent, among stray frames. REVIEWS.md has a case in which a wrong clock hides a gap.
+- The runs, the gaps and the preview's words. Joining, and a varying satellite's runs, are compared with slow models, and the gaps with what was really sent, among stray frames, wrong clocks and restarts.
 - That a download that can't be checked is never itself taken for a companion, that the preview lists the companions in order, and that a second run moves any that are left. Which ones move is also compared with a slow model.
 - That nothing moves if a name in the destination is taken, that a destination inside the archive is refused, and the exit codes.
 - Which indexes an interrupted move left behind, and that those arrive in the destination.
 - Kills, power cuts, failing disks, commands at once on one archive or on nested ones, and files that change meanwhile.
 
-It reads every good frame whole, and needs about 160 bytes of memory for each copy. 12 million small frames took 10 seconds and 1.8 GB on four cores. A varying pace takes about as long, or up to half as long again if rough times put most frames far out of order. A download full of stray frames can take much longer: a million garbled counters took 17 seconds, and 200,000 strays that each counted up too fast took nearly two minutes. Each move is synced, so moving 20,000 downloads and 60,000 companions took 72 seconds.
+It reads every good frame whole, and needs about 160 bytes of memory for each copy. 12 million small frames took 13 seconds and 1.8 GB on four cores. A varying pace takes about as long, or up to half as long again if rough times put most frames far out of order. A download full of stray frames can take much longer: a million garbled counters took 13 seconds, and 200,000 strays that each counted up too fast took nearly two minutes. So did 120,000 bursts of a varying satellite whose counter began again with each. Each move is synced, so moving 20,000 downloads and 60,000 companions took 72 seconds.

@@ -1,4 +1,5 @@
 # Reviews
+Both bugs below have since been fixed. So have the first review's item 1 and the second's items 1 and 2, and the owner has accepted the rest. README.md has the limits that remain.
 
 ## 2027-01-08, at 0e8b41e
 One bug was found, in the gaps that the preview shows. It doesn't affect which files stay.
