@@ -16,18 +16,20 @@ pub fn draw_pass(edit rng: random.Rng) -> List<Int> {
   numbers
 }
 
-// Each station's times are as rough as the tolerance allows. It may lose some frames, and may
-// begin a new download at any of them.
+// Each station's times are as rough as the tolerance allows. It may lose some frames, may begin a
+// new download at any of them, and may share them out between two downloads at once.
 pub fn draw_receipts(edit rng: random.Rng, numbers: [Int], stations: Size) -> List<Receipt> {
   var receipts = List<Receipt>(), file = 0
   for station in 0..stations {
     error_ms = 250 * rng.below([20, 40, 400][rng.below(3)])
     percent_lost = [0, 0, 10, 40][rng.below(4)]
     percent_cut = [0, 10, 50][rng.below(3)]
+    at_once = [1, 1, 2][rng.below(3)]
     for at, number in numbers {
-      if at == 0 or rng.below(100) < percent_cut { file += 1 }
+      if at == 0 or rng.below(100) < percent_cut { file += 2 }
       if rng.below(100) < percent_lost { continue }
-      sighting = heard(file, u8.wrap(number), number * 1000 + error_ms + 250 * rng.below(9))
+      ms = number * 1000 + error_ms + 250 * rng.below(9)
+      sighting = heard(file + rng.below(at_once), u8.wrap(number), ms)
       receipts.push(Receipt { station, number, sighting })
     }
   }

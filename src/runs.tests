@@ -81,6 +81,17 @@ test "frames heard meanwhile count the laps, if a slow drift adds up to one in a
   expect outline(drifting + sparse) == ["0-1 w4"]
 }
 
+test "a station's download fills a gap in its other one, though it has another clock's copies" {
+  b = pass(1, 0, 1, 3000) + pass(2, 2, 3, 4000) + pass(1, 4, 5, 7000)
+  expect outline(pass(0, 0, 5, 0) + b) == ["0-5 w0"]
+}
+
+test "but one with the same frames by another clock doesn't" {
+  b = pass(1, 0, 1, 3000) + pass(1, 4, 5, 7000)
+  c = pass(2, 0, 1, 0) + pass(2, 2, 5, 3500).first_items(2)
+  expect outline(pass(0, 0, 5, 0) + b + c) == ["0-5 w0", "0-5 w0 [2-3 2]"]
+}
+
 test "a stray doesn't hide a gap whose edges the preview shows by different clocks" {
   a = [heard(0, 0, 0), heard(0, 1, 1000)]
   b = [heard(1, 1, 3000), heard(1, 100, 10_000), heard(1, 20, 23_000), heard(1, 21, 24_000)]
