@@ -30,6 +30,7 @@
 - A steady satellite's counter that pauses between passes, or drifts by more than the tolerance during a silence, begins a new run. A restart that happens to fit the old count is shown as a gap or a wrap. Runs and gaps are only reported, and don't decide which files stay.
 - Frames of a steady satellite are in one run if a download has them one after the other and in step, by its own times. Failing any other way to join, that holds across strays too.
 - A download that has no frame in common with a steady run doesn't join it if they have one counter at times within three tolerances, since their clocks then differ. Of several runs that are still being heard, it joins the nearest by the counter.
+- Two steady runs are shown as one if one of them would otherwise call a frame missing that its station may have in another download, and that a further download has too.
 - A steady run ends at a gap that no download has frames on both sides of, if another run's download ends inside it, in step with the frame after it.
 - If a steady satellite's run could join several, it joins the one that was heard last, and on a tie the one that began first. A joined run is one run in every way, including what may join it next. Runs are joined and numbered in the order that they began.
 - A download spans a silence by its frames' times as the preview shows them, which are the earliest that any station gave.

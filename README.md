@@ -109,7 +109,7 @@ Time no longer tells how many laps went by. Where there was time for another lap
 - A file that can't be checked takes no part in disagreements.
 - Another run can still hide a gap that no download spans, and a restart that happens to fit the old count shows as a gap.
 - A prune can move the only download that spans a gap, and later previews may then not show it.
-- A clock that's out by about a whole lap can hide a steady satellite's gap. One that's only just beyond the tolerance can still hide a gap or make one up if the downloads have strays too, or make one up if a station fills a gap in one download from another.
+- A clock that's out by about a whole lap can hide a steady satellite's gap. One that's only just beyond the tolerance can still hide a gap or make one up if the downloads have strays too.
 - Strays that happen to fit each other show a false gap, at either pace.
 - At a varying pace, one wrong date in an index can make an unclear restart that lasts years, and keeps every file in that time.
 - At a varying pace, a restart that the counter could have reached by counting on isn't seen, and may show as a gap.

@@ -1,6 +1,7 @@
 // Lines a satellite's frames up into runs, from one restart to the next, and finds their gaps.
 import ./counter
 import ./endings { Endings }
+import ./fillers
 import ./frames { Frame, Sighting }
 import ./gaps { Gap }
 import ./lineup { Lineup }
@@ -198,8 +199,9 @@ pub fn find(satellite: Satellite, all: [Frame]) -> List<Run> {
 
   strands = Strands(satellite, all)
   joined = join(satellite, all, strands, unwrap(satellite, all, strands))
+  merged = fillers.merge(satellite, all, strands.downloads, joined)
   var runs = List<((i128, Size), Run)>()
-  for members in take joined {
+  for members in take merged {
     for part in cut_at_false_gaps(satellite, all, strands, members) {
       began =
         part.map(member => Order.by_time.rank(member, all)).min() else panic("a run has a frame")

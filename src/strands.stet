@@ -21,13 +21,29 @@ pub data Strands {
   all: List<Strand>,
   // One for each frame.
   positions: List<Position>,
+  // These are in the order that they began.
+  downloads: List<Download>,
   // Each download's last frame by the counter, in order of their own times.
   download_ends: List<Sighting>,
 }
 
 // One download's copy of a frame, and that frame's position in the list of frames.
 // Every copy has one, so it leaves out what a step doesn't need.
-data Heard { frame: Size, counter: Counter, time: Moment }
+pub data Heard { frame: Size, counter: Counter, time: Moment }
+
+// It has at least one frame, and they're in order of its own times.
+pub data Download { file: Size, frames: List<Heard> }
+
+pub fn Download.start(self) -> Moment { @frames[0].time }
+pub fn Download.end(self) -> Moment { @frames[@frames.size - 1].time }
+
+pub fn Download.count_before(self, time: Moment) -> Size {
+  @frames.partition_point(each => each.time < time)
+}
+
+pub fn Download.sighting(self, heard: Heard) -> Sighting {
+  Sighting { file: @file, counter: heard.counter, time: heard.time, digest: [0; 32] }
+}
 
 data Mark { position: Position, sighting: Sighting }
 data Streak { first: Mark, latest: Mark }
@@ -50,11 +66,10 @@ data Finder {
   download_ends: List<Sighting> = [],
 }
 
-// The download's frames are in order of its own times.
-fn Finder.add_streaks(edit self, file: Size, download: [Heard]) -> List<Streak> {
+fn Finder.add_streaks(edit self, download: Download) -> List<Streak> {
   var streaks = List<Streak>(), end: Mark? = none
-  for heard in download {
-    sighting = Sighting { file, counter: heard.counter, time: heard.time, digest: [0; 32] }
+  for heard in download.frames {
+    sighting = download.sighting(heard)
     if edit streaks.last() is some(streak)
         and streak.latest.position_of(@satellite, sighting) is some(position) {
       streak.latest = Mark { position, sighting }
@@ -105,34 +120,58 @@ fn Finder.connect(edit self, streaks: [Streak]) {
   }
 }
 
-fn by_download(all: [Frame]) -> Map<Size, List<Heard>> {
-  var downloads = Map<Size, List<Heard>>()
+fn by_download(all: [Frame]) -> List<Download> {
+  var by_file = Map<Size, List<Heard>>()
   for frame, copies in all {
     for sighting in copies.sightings {
       heard = Heard { frame, counter: sighting.counter, time: sighting.time }
-      downloads.get_or_insert(sighting.file, []).push(heard)
+      by_file.get_or_insert(sighting.file, []).push(heard)
     }
   }
 
+  var downloads = List<Download>()
+  for file, edit heard in by_file {
+    heard.sort_by_int(each => each.time.micros())
+    downloads.push(Download { file, frames: replace(edit heard, []) })
+  }
+
+  downloads.sort_by(download => download.start())
   downloads
 }
 
 // If any two of their frames are in step, two stations' times for one frame are at most this many
 // tolerances apart: one for that step, and one for each station's rough times.
-const rival_reach = 3
+const twin_reach = 3
 
-// The strands that have the same frame from different downloads, at times too far apart for copies.
-// The frames are in order of counter, and then of time.
+// They may be one frame by two clocks, at times too far apart for copies.
+fn are_twins(satellite: Satellite, earlier: Frame, later: Frame) -> Bool {
+  earlier.sightings[0].counter == later.sightings[0].counter
+    and later.time() - earlier.time() <= satellite.tolerance * twin_reach
+}
+
+// The frames are in order of counter and then of time, so twins are side by side.
+pub fn twins(satellite: Satellite, all: [Frame], at: Size) -> List<Size> {
+  var found = List<Size>()
+  for other in reverse 0..at {
+    if not are_twins(satellite, all[other], all[at]) { break }
+    found.push(other)
+  }
+
+  for other in at + 1..all.size {
+    if not are_twins(satellite, all[at], all[other]) { break }
+    found.push(other)
+  }
+
+  found
+}
+
+// The strands that have twins from different downloads.
 fn find_rivals(satellite: Satellite, all: [Frame], positions: [Position]) -> Set<(Size, Size)> {
   var pairs = Set<(Size, Size)>()
   for at, frame in all {
     for later in at + 1..all.size {
       twin = all[later]
-      if twin.sightings[0].counter != frame.sightings[0].counter
-          or twin.time() - frame.time() > satellite.tolerance * rival_reach {
-        break
-      }
-
+      if not are_twins(satellite, frame, twin) { break }
       pair = (positions[at].strand, positions[later].strand)
       if pair.0 == pair.1 or pairs.has(pair) { continue }
       holders = frame.holders()
@@ -145,11 +184,8 @@ fn find_rivals(satellite: Satellite, all: [Frame], positions: [Position]) -> Set
 
 pub fn Strands.new(satellite: Satellite, all: [Frame]) -> Strands {
   var finder = Finder { satellite, ties: Ties(), positions: List.filled(all.size, none) }
-  var downloads = by_download(all)
-  for file, edit download in downloads {
-    download.sort_by_int(each => each.time.micros())
-    finder.connect(finder.add_streaks(file, download))
-  }
+  downloads = by_download(all)
+  for download in downloads { finder.connect(finder.add_streaks(download)) }
 
   positions =
     finder.positions.map(found => finder.ties.resolve(found else panic("a frame has a copy")))
@@ -168,6 +204,7 @@ pub fn Strands.new(satellite: Satellite, all: [Frame]) -> Strands {
   Strands {
     all: strands,
     positions,
+    downloads,
     download_ends: finder.download_ends.sorted_by(end => end.time),
   }
 }

@@ -1,0 +1,104 @@
+// Merges two runs if a station may have filled a gap in one with a download that went to the other.
+// That can happen where two clocks are close, and would call frames missing that everyone received.
+import ./counter
+import ./frames { Frame }
+import ./pieces { Members, Numbered }
+import ./satellites { Satellite }
+import ./strands { Download, Heard }
+import ./ties { Position, Ties }
+
+// The lowest and highest numbers of some frames.
+data Extent { lowest: i128, highest: i128 }
+
+fn Extent.of<T>(items: [T], number: fn(T) -> i128) -> Extent {
+  var extent = Extent { lowest: number(items[0]), highest: number(items[0]) }
+  for item in items {
+    extent.lowest = min(extent.lowest, number(item))
+    extent.highest = max(extent.highest, number(item))
+  }
+
+  extent
+}
+
+// `places` has each frame's run, in place of a strand, and its number there.
+data Layout { satellite: Satellite, all: [Frame], places: List<Position>, extents: List<Extent> }
+
+fn Layout.run_of(self, heard: Heard) -> Size { @places[heard.frame].strand }
+
+// The filler's frames, as the other download's run would number them. Returns none if the two can't
+// be one station's, since they're out of step or have one frame at different times.
+fn Layout.renumber(self, gapped: Download, filler: Download) -> Members? {
+  var members = List<Numbered>()
+  for heard in filler.frames {
+    near = gapped.frames[min(gapped.count_before(heard.time), gapped.frames.size - 1)]
+    step = counter.step(@satellite, gapped.sighting(near), filler.sighting(heard))
+    if not step.is_on_time(@satellite) or @run_of(near) != @run_of(gapped.frames[0]) { return none }
+    twins = strands.twins(@satellite, @all, heard.frame)
+    if twins.any(twin => @all[twin].holders().has(gapped.file)) { return none }
+    members.push(Numbered { number: @places[near.frame].number + step.frames, frame: heard.frame })
+  }
+
+  members
+}
+
+// One of the filler's frames that the other download's run would call missing, though every station
+// may have it.
+fn Layout.missed_frame(self, gapped: Download, filler: Download) -> Numbered? {
+  members = try @renumber(gapped, filler)
+  own = Extent.of(gapped.frames, heard => @places[heard.frame].number)
+  other = Extent.of(members, member => member.number)
+  if other.highest < own.lowest or own.highest < other.lowest { return none }
+
+  run = @run_of(gapped.frames[0])
+  try members.first_where(member => {
+    twins = strands.twins(@satellite, @all, member.frame)
+    is_heard_twice = not twins.is_empty() or @all[member.frame].holders().size > 1
+    is_heard_twice
+      and @extents[run].lowest < member.number < @extents[run].highest
+      and twins.all(twin => @places[twin].strand != run)
+  })
+}
+
+// The downloads are in the order that they began. The runs that are returned are in no order.
+pub fn merge(
+  satellite: Satellite,
+  all: [Frame],
+  downloads: [Download],
+  take runs: List<Members>,
+) -> List<Members> {
+  var ties = Ties(), places = List.filled(all.size, Position { strand: 0, number: 0 })
+  for members in runs {
+    strand = ties.add_strand()
+    for member in members {
+      places[member.frame] = Position { strand, number: member.number }
+    }
+  }
+
+  extents = runs.map(members => Extent.of(members, member => member.number))
+  layout = Layout { satellite, all, places, extents }
+  homes = downloads.map(download => layout.run_of(download.frames[0]))
+  for earlier, download in downloads {
+    overlapping =
+      downloads.partition_point(each => each.start() - download.end() <= satellite.tolerance)
+    for later in earlier + 1..overlapping {
+      if homes[earlier] == homes[later] { continue }
+      for (gapped, filler) in [(earlier, later), (later, earlier)] {
+        missed = layout.missed_frame(downloads[gapped], downloads[filler]) else continue
+        ties.tie(
+          Position { strand: homes[gapped], number: missed.number },
+          layout.places[missed.frame],
+        )
+      }
+    }
+  }
+
+  for run in 0..runs.size {
+    zero = ties.resolve(Position { strand: run, number: 0 })
+    if zero.strand == run { continue }
+    members = replace(edit runs[run], [])
+    runs[zero.strand] += members.map(each => Numbered { ..each, number: zero.number + each.number })
+  }
+
+  runs.retain(members => not members.is_empty())
+  runs
+}
