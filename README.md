@@ -22,7 +22,7 @@ Several ground stations hear the same satellite, so an archive of their download
 
 A *run* lasts from one restart to the next, and a *gap* is frames inside it that no station got intact. If a stray frame or a station with a wrong clock is heard while a steady satellite's run is silent, what follows still joins that run, so long as it's in step to within the tolerance, and some download *spans* the silence: its good frames of that satellite reach both ends or beyond. Joining never changes which files stay.
 
-A station whose clock is out by more than the tolerance gets a run of its own, with its own gaps. If some of its frames still count as copies of another station's, a steady satellite shows one run for both.
+A station whose clock is out by more than the tolerance gets a run of its own, with its own gaps, except where a varying satellite's frames happen to fit. If some of its frames still count as copies of another station's, a steady satellite shows one run for both.
 
 With `--move-to`, it prints the same preview, and then moves each redundant file and its index to the same path under that folder:
 
@@ -63,7 +63,7 @@ A download's *stem* is its own name, without folders, up to its last dot. With n
 - Companions move before the downloads, so running an interrupted command again leaves none behind.
 
 ## The archive
-At its top, `satellites.csv` describes each frame counter. If a satellite has several, as with virtual channels, give each its own name.
+At its top, `satellites.csv` describes each frame counter, since nothing about one is guessed. If a satellite has several, as with virtual channels, give each its own name.
 
     satellite,wraps_at,frame_interval,time_tolerance
     AURORA,256,1s,2s
@@ -105,9 +105,10 @@ Time no longer tells how many laps went by. Where there was time for another lap
 ## Limits
 - Lost rows go unnoticed if their bytes pass for a header, or if a wrong but plausible damaged row covers them.
 - A garbled offset or length in a damaged row can get its download left alone.
-- Across a restart that no index shows, frames with the same counter and bytes, and times within the tolerance, count as one.
-- A file that can't be checked takes no part in disagreements.
-- Another run can still hide a gap that no download spans, and a restart that happens to fit the old count shows as a gap.
+- Across a restart that no index shows as unclear, frames with the same counter and bytes, and times within the tolerance, count as one. That includes a quick restart with a stray good row in the middle of it, if no index has one counter from both sides.
+- A file that can't be checked takes no part in disagreements. It stays, and so does one file with the other version of a frame, but further copies of that version may go.
+- Another run can still hide a gap that no download spans, and a restart that happens to fit the old count shows as a gap or a wrap.
+- A stray that's in step with the frames on just one side of a gap may become part of their run, and so hide the gap.
 - A prune can move the only download that spans a gap, and later previews may then not show it.
 - A clock that's out by about a whole lap can hide a steady satellite's gap. One that's only just beyond the tolerance can still hide a gap or make one up if the downloads have strays too.
 - Strays that happen to fit each other show a false gap, at either pace.
@@ -116,13 +117,13 @@ Time no longer tells how many laps went by. Where there was time for another lap
 - At a varying pace, a restart can still hide a later gap or make one up, unless one download has the old run's latest frame and two of the new run's, from before it counts past the old one's end. So one between passes can.
 - At a varying pace, a stray frame or a wrong clock can show a false gap or hide a real one, where frames happen to fit it.
 - `--companions` doesn't collect files whose download an earlier prune has already moved.
-- A download with no index still moves as a companion if its name fits, and no indexed download that's still in the archive has its ending, as with `p.raw.part` or `p.RAW`. And if a download ends in `.log`, no log moves.
+- A download with no index still moves as a companion if its name fits, and no indexed download that's still in the archive has its ending, as with `p.raw.part` or `p.RAW`. So once the last indexed `.bin` has left, even in a prune that was interrupted, the next run may move a `p.bin` with no index along with a redundant `p.raw`. And if a download ends in `.log`, no log moves.
 - If two sets tie in both files and bytes, the run after an interruption may choose the other one, and so keep a download whose companions have already moved.
 - A link to a redundant download is left dangling.
 - If a download is missing, and the destination has any file of that name with no index, a prune takes that for an interrupted move, and puts the index beside it.
 - Each set of files that disagree gets a line, so one bad station can flood the preview.
 - A command keeps one file open for each archive inside its own, so the system's hard limit on open files has to allow for them.
-- Nothing else should write to the archive during a prune, and no folder should be mounted twice inside it.
+- Nothing else should write to the archive during a prune, and no folder should be mounted twice inside it. An edit that keeps a file's size, modification time and inode isn't noticed. Nor is a station that goes on writing to a moved file after the command ends.
 
 ## What's proved, and what's only tested
 The proofs only know of the good frames that the indexes list. They don't protect a frame whose row was lost, or a download with no index that moves as a companion. See "Limits" above.

@@ -59,7 +59,7 @@ fn Sorter.try_run(self, run: Size, frame: Sighting) -> Choice? {
   is_open = @current == run or @spanned.reach_both(lineup.last.time, frame.time)
 
   // A download's only frame before a gap may have been heard after the run's last. A stray mustn't
-  // hide that gap either (rule 9 in NOTES.md).
+  // hide that gap either (rule 8 in NOTES.md).
   if not is_open
       and not (@spanned.reach_both(latest, frame.time)
         and lineup.adds_gap(@satellite, place, frame)) {
