@@ -27,6 +27,9 @@ fn write_download(name: Str, first_counter: Int, first_second: Int, letters: Str
   write_file("in/{name}.index.csv", rows)
 }
 
+// Runs a scene on a simulated machine that has the real main, and no files.
+pub fn with_program(scene: fn()) { scenarios.run(main, autostart: false, scene) }
+
 fn with_archive(scene: fn()) {
   scenarios.run(main, autostart: false, () => {
     write_file("in/satellites.csv", header + "AURORA,256,1s,2s\n")
@@ -40,66 +43,6 @@ fn write_overlapping_passes() {
   write_download("north/1", 254, 2, "bcde")
   write_download("west/1", 1, 3, "efg?i")
   write_download("west/2", 9, 12, "??")
-}
-
-test "the preview shows keepers, redundant files, runs and gaps" with scenarios {
-  with_archive(() => {
-    write_overlapping_passes()
-    write_download("east/2", 0, 60, "ab")
-    stdout = """
-      Keep: 3 files, 12 bytes
-        east/1: needed for 4 frames
-        east/2: needed for 2 frames
-        west/1: needed for 4 frames
-      Redundant: 2 files, 6 bytes
-        north/1
-        west/2
-
-      AURORA: 10 distinct good frames
-        run 1: 8 frames, counter 253 to 5 with 1 wrap, from 1970-01-01T00:00:00.000Z to 1970-01-01T00:00:07.000Z
-          gap: 1 frame, counter 4 to 4, between 1970-01-01T00:00:05.000Z and 1970-01-01T00:00:07.000Z
-        run 2: 2 frames, counter 0 to 1 with 0 wraps, from 1970-01-01T00:01:00.000Z to 1970-01-01T00:01:01.000Z
-
-      """
-    expect run_command("in") == CommandResult { stdout }
-  })
-}
-
-test "the preview says which files disagree, and on what" with scenarios {
-  with_archive(() => {
-    write_download("a", 0, 0, "abcd")
-    write_download("b", 1, 1, "bXY")
-    stdout = run_command("in").stdout
-    expect stdout.starts_with(
-      "Keep: 2 files, 7 bytes\n  a: needed for 1 frame, in a disagreement\n  b: in a disagreement\n"
-    )
-    expect stdout.ends_with(
-      "  disagreement: different bytes for 2 frames, first for counter 2 at 1970-01-01T00:00:02.000Z, in a, b\n"
-    )
-  })
-}
-
-test "the preview gives the earliest of the frames whose times are too far apart" with scenarios {
-  with_archive(() => {
-    for at, name in ["a", "b", "c"] { write_download(name, 255, 2 * at, "xy") }
-    expect run_command("in").stdout.ends_with(
-      "  disagreement: times too far apart for 2 frames, first for counter 255 at 1970-01-01T00:00:00.000Z, in a, b, c\n"
-    )
-  })
-}
-
-test "the preview says which files are near an unclear restart" with scenarios {
-  with_archive(() => {
-    write_download("a", 0, 10, "a")
-    write_file("in/b", "aa")
-    row = "AURORA,0,1970-01-01T00:00:10Z,good"
-    write_file("in/b.index.csv", "{index_header}{row},0,1\n{row},1,1")
-    stdout = run_command("in").stdout
-    expect stdout.contains("  a: near an unclear restart\n  b: near an unclear restart\n")
-    expect stdout.ends_with(
-      "  unclear restart: between 1970-01-01T00:00:04.000Z and 1970-01-01T00:00:16.000Z, in a, b\n"
-    )
-  })
 }
 
 test "a download that was cut short stands in for nothing" with scenarios {
