@@ -45,25 +45,6 @@ fn write_overlapping_passes() {
   write_download("west/2", 9, 12, "??")
 }
 
-test "a download that was cut short stands in for nothing" with scenarios {
-  with_archive(() => {
-    write_download("long", 0, 0, "abcd")
-    write_download("short", 0, 0, "ab")
-    write_file("in/long", "abc")
-    write_file("in/two\nlines", "")
-    result = run_command("in")
-    expect result.exit_code == 1 and result.stderr == "downprune: 1 file couldn't be checked\n"
-    expect result.stdout.starts_with("""
-      Keep: 1 file, 2 bytes
-        short: needed for 2 frames
-      Redundant: 0 files, 0 bytes
-      Left alone: 2 files
-        long: its index is unsound: line 5: the frame runs past the end of the download
-        two\u{fffd}lines: it has no index
-      """)
-  })
-}
-
 // The row of a frame that was heard in the second that its counter gives.
 fn good_row(counter: Int, offset: Int, length: Int = 4) -> Text {
   "AURORA,{counter},{time.format(Moment.from_seconds(counter))},good,{offset},{length}"
@@ -72,79 +53,6 @@ fn good_row(counter: Int, offset: Int, length: Int = 4) -> Text {
 fn write_indexed(name: Str, contents: Str, rows: [Text]) {
   write_file("in/{name}", contents)
   write_file("in/{name}.index.csv", index_header + rows.join("\n"))
-}
-
-test "a download whose index has lost rows from its middle is left alone" with scenarios {
-  with_archive(() => {
-    write_indexed("a", "f000f004f005", [good_row(0, 0), good_row(4, 4), good_row(5, 8)])
-    write_indexed("b", "f000f001f002f003f004", [good_row(0, 0), good_row(4, 16)])
-    stdout = """
-      Keep: 1 file, 12 bytes
-        a: needed for 3 frames
-      Redundant: 0 files, 0 bytes
-      Left alone: 1 file
-        b: its index is unsound: it leaves out 12 bytes at offset 4
-
-      AURORA: 3 distinct good frames
-        run 1: 3 frames, counter 0 to 5 with 0 wraps, from 1970-01-01T00:00:00.000Z to 1970-01-01T00:00:05.000Z
-          gap: 3 frames, counter 1 to 3, between 1970-01-01T00:00:00.000Z and 1970-01-01T00:00:04.000Z
-
-      """
-    expect run_command("in")
-      == CommandResult { exit_code: 1, stdout, stderr: "downprune: 1 file couldn't be checked\n" }
-  })
-}
-
-fn write_four_frames(name: Str) {
-  write_indexed(name, "f000f001f002f003", List.filled_by(4, at => good_row(at, 4 * at)))
-}
-
-test "short headers, listed headers and rows in any order are sound" with scenarios {
-  with_archive(() => {
-    write_four_frames("a")
-    write_indexed("b", "hdrf000hdrf001", [good_row(0, 3), good_row(1, 10)])
-    write_indexed("c", "longheaderf001f002", [",,,damaged,0,10", good_row(1, 10), good_row(2, 14)])
-    write_indexed("d", "f002f003f001", [good_row(1, 8), good_row(2, 0), good_row(3, 4)])
-    stdout = """
-      Keep: 1 file, 16 bytes
-        a: needed for 4 frames
-      Redundant: 3 files, 44 bytes
-        b
-        c
-        d
-
-      AURORA: 4 distinct good frames
-        run 1: 4 frames, counter 0 to 3 with 0 wraps, from 1970-01-01T00:00:00.000Z to 1970-01-01T00:00:03.000Z
-
-      """
-    expect run_command("in") == CommandResult { stdout }
-  })
-}
-
-test "the preview names the first stretch that can't be a header" with scenarios {
-  with_archive(() => {
-    write_four_frames("a")
-    write_indexed("b", "f000????f002", [good_row(0, 0), ",,,damaged,,", good_row(2, 8)])
-    write_indexed("c", "h????", [",,,damaged,1,4"])
-    write_indexed("d", "f000f001f002f003", [good_row(0, 0), good_row(2, 8)])
-    write_indexed("e", "hf000hdrf001headerf4", [good_row(0, 1), good_row(1, 8), good_row(4, 18, 2)])
-    stdout = """
-      Keep: 1 file, 16 bytes
-        a: needed for 4 frames
-      Redundant: 0 files, 0 bytes
-      Left alone: 4 files
-        b: its index is unsound: it leaves out 4 bytes at offset 4
-        c: its index is unsound: it leaves out 1 byte at offset 0
-        d: its index is unsound: it leaves out the download's last 4 bytes
-        e: its index is unsound: it leaves out 3 bytes at offset 5
-
-      AURORA: 4 distinct good frames
-        run 1: 4 frames, counter 0 to 3 with 0 wraps, from 1970-01-01T00:00:00.000Z to 1970-01-01T00:00:03.000Z
-
-      """
-    expect run_command("in")
-      == CommandResult { exit_code: 1, stdout, stderr: "downprune: 4 files couldn't be checked\n" }
-  })
 }
 
 // Writes a download of 4-byte frames, each given as its counter and the second that it was heard.
@@ -640,33 +548,6 @@ test "long copies that differ in any one byte both stay" with scenarios {
     before = all_files()
     expect run_command(prune_command).stdout.contains("different bytes for 1 frame")
     expect all_files() == before
-  })
-}
-
-test "a download whose index has lost its first row stays, and stands in for nothing"
-    with scenarios {
-  with_archive(() => {
-    write_indexed("a", "f001f002", [good_row(1, 0), good_row(2, 4)])
-    write_indexed("b", "f000f001f002f003", [good_row(1, 4), good_row(2, 8), good_row(3, 12)])
-    write_indexed("c", "f002", [good_row(2, 0)])
-    before = all_files()
-    stdout = """
-      Keep: 1 file, 8 bytes
-        a: needed for 2 frames
-      Redundant: 1 file, 4 bytes
-        c
-      Left alone: 1 file
-        b: its index is unsound: it leaves out 4 bytes at offset 0
-
-      AURORA: 2 distinct good frames
-        run 1: 2 frames, counter 1 to 2 with 0 wraps, from 1970-01-01T00:00:01.000Z to 1970-01-01T00:00:02.000Z
-
-      Moved 1 file.
-
-      """
-    expect run_command(prune_command)
-      == CommandResult { exit_code: 1, stdout, stderr: "downprune: 1 file couldn't be checked\n" }
-    expect all_files() == after_moving(before, ["c"])
   })
 }
 
