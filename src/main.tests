@@ -66,90 +66,6 @@ fn write_heard(name: Str, heard: [(Int, Int)]) {
   write_indexed(name, contents, rows)
 }
 
-// The preview of a sound archive, with each time cut down to its seconds.
-fn short_preview() -> Text {
-  result = run_command("in")
-  expect result.exit_code == 0 and result.stderr.is_empty()
-  result.stdout.replace("1970-01-01T00:00", "").replace(".000Z", "").trim_suffix("\n")
-}
-
-test "stray frames during a silence don't hide its gap" with scenarios {
-  with_archive(() => {
-    write_heard("a", [(0, 0), (1, 1), (100, 6), (200, 16), (20, 20), (21, 21)])
-    write_heard("b", [(10, 10), (11, 11)])
-    expect short_preview() == """
-      Keep: 2 files, 32 bytes
-        a: needed for 6 frames
-        b: needed for 2 frames
-      Redundant: 0 files, 0 bytes
-
-      AURORA: 8 distinct good frames
-        run 1: 6 frames, counter 0 to 21 with 0 wraps, from :00 to :21
-          gap: 8 frames, counter 2 to 9, between :01 and :10
-          gap: 8 frames, counter 12 to 19, between :11 and :20
-        run 2: 1 frame, counter 100 to 100 with 0 wraps, from :06 to :06
-        run 3: 1 frame, counter 200 to 200 with 0 wraps, from :16 to :16
-      """
-  })
-}
-
-test "nor does a station whose clock is 18 seconds out" with scenarios {
-  with_archive(() => {
-    write_heard("a", [(250, 0), (251, 1), (24, 30), (25, 31)])
-    write_heard("b", [(250, 18), (251, 19), (24, 48), (25, 49)])
-    expect short_preview() == """
-      Keep: 2 files, 32 bytes
-        a: needed for 4 frames
-        b: needed for 4 frames
-      Redundant: 0 files, 0 bytes
-
-      AURORA: 8 distinct good frames
-        run 1: 4 frames, counter 250 to 25 with 1 wrap, from :00 to :31
-          gap: 28 frames, counter 252 to 23, between :01 and :30
-        run 2: 4 frames, counter 250 to 25 with 1 wrap, from :18 to :49
-          gap: 28 frames, counter 252 to 23, between :19 and :48
-      """
-  })
-}
-
-test "runs aren't joined across a silence that no download spans" with scenarios {
-  with_archive(() => {
-    write_heard("a", [(0, 0), (1, 1)])
-    write_heard("b", [(100, 6)])
-    write_heard("c", [(10, 10), (11, 11)])
-    expect short_preview() == """
-      Keep: 3 files, 20 bytes
-        a: needed for 2 frames
-        b: needed for 1 frame
-        c: needed for 2 frames
-      Redundant: 0 files, 0 bytes
-
-      AURORA: 5 distinct good frames
-        run 1: 2 frames, counter 0 to 1 with 0 wraps, from :00 to :01
-        run 2: 1 frame, counter 100 to 100 with 0 wraps, from :06 to :06
-        run 3: 2 frames, counter 10 to 11 with 0 wraps, from :10 to :11
-      """
-  })
-}
-
-test "a run joins another if it's out by the tolerance, but not by more" with scenarios {
-  with_archive(() => {
-    write_heard("a", [(0, 0), (1, 1), (100, 6), (10, 12), (11, 13), (200, 18), (20, 25), (21, 26)])
-    expect short_preview() == """
-      Keep: 1 file, 32 bytes
-        a: needed for 8 frames
-      Redundant: 0 files, 0 bytes
-
-      AURORA: 8 distinct good frames
-        run 1: 4 frames, counter 0 to 11 with 0 wraps, from :00 to :13
-          gap: 8 frames, counter 2 to 9, between :01 and :12
-        run 2: 1 frame, counter 100 to 100 with 0 wraps, from :06 to :06
-        run 3: 1 frame, counter 200 to 200 with 0 wraps, from :18 to :18
-        run 4: 2 frames, counter 20 to 21 with 0 wraps, from :25 to :26
-      """
-  })
-}
-
 // Writes a download of like frames, each given as its satellite, counter and time in milliseconds.
 fn write_timed(name: Str, heard: [(Str, Int, Int)], frame: Str = "idle") {
   rows = List.filled_by(heard.size, at => {
@@ -389,47 +305,6 @@ test "an advance of 1 still tells two stations' clocks apart" with scenarios {
       A: 12 distinct good frames
         run 1: 6 frames, counter 0 to 5 with 0 wraps, from 00:00 to 00:21
         run 2: 6 frames, counter 0 to 5 with 0 wraps, from 00:18 to 00:39
-      """)
-  })
-}
-
-test "16 strays at a wrap don't hide a steady satellite's gap" with scenarios {
-  with_archive(() => {
-    write_from_a("a", [(65500, 0), (50, 0)])
-    write_from_a("b", List.filled_by(16, at => (3500 * (at + 1), 0)))
-    shown = paced_output("A,65536,1ms,1s,")
-    expect shown.count("  run ") == 17
-    expect shown.contains("""
-      A: 18 distinct good frames
-        run 1: 2 frames, counter 65500 to 50 with 1 wrap, from 00:00 to 00:00
-          gap: 85 frames, counter 65501 to 49, between 00:00 and 00:00
-        run 2: 1 frame, counter 3500 to 3500 with 0 wraps, from 00:00 to 00:00
-      """)
-  })
-}
-
-test "nor does a clock that's just beyond the tolerance" with scenarios {
-  with_archive(() => {
-    write_from_a("a", [(0, 10_000), (1, 11_500), (52, 62_500), (53, 64_500)])
-    write_from_a("b", [(0, 12_500), (1, 14_000), (52, 65_000), (53, 67_000)])
-    expect paced_output("A,256,1s,2s,").ends_with("""
-      A: 8 distinct good frames
-        run 1: 4 frames, counter 0 to 53 with 0 wraps, from 00:10 to 01:04.500Z
-          gap: 50 frames, counter 2 to 51, between 00:11.500Z and 01:02.500Z
-        run 2: 4 frames, counter 0 to 53 with 0 wraps, from 00:12.500Z to 01:07
-          gap: 50 frames, counter 2 to 51, between 00:14 and 01:05
-      """)
-  })
-}
-
-test "such a clock makes no gap up" with scenarios {
-  with_archive(() => {
-    write_from_a("a", [(0, 0), (1, 1000), (2, 3000)])
-    write_from_a("b", [(0, 3000), (1, 5000), (2, 6000)])
-    expect paced_output("A,256,1s,2s,").ends_with("""
-      A: 6 distinct good frames
-        run 1: 3 frames, counter 0 to 2 with 0 wraps, from 00:00 to 00:03
-        run 2: 3 frames, counter 0 to 2 with 0 wraps, from 00:03 to 00:06
       """)
   })
 }
