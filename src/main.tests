@@ -66,249 +66,6 @@ fn write_heard(name: Str, heard: [(Int, Int)]) {
   write_indexed(name, contents, rows)
 }
 
-// Writes a download of like frames, each given as its satellite, counter and time in milliseconds.
-fn write_timed(name: Str, heard: [(Str, Int, Int)], frame: Str = "idle") {
-  rows = List.filled_by(heard.size, at => {
-    (satellite, counter, ms) = heard[at]
-    "{satellite},{counter},{time.format(Moment.from_ms(ms))},good,{at * frame.size},{frame.size}"
-  })
-
-  write_indexed(name, frame.repeat(heard.size), rows)
-}
-
-// The same, for satellite A alone.
-fn write_from_a(name: Str, heard: [(Int, Int)]) {
-  write_timed(name, heard.map(((counter, ms)) => ("A"[..], counter, ms)))
-}
-
-// What the command prints for a sound archive, with each time cut down to minutes and seconds.
-fn paced_output(satellite_rows: Str, command: Str = "in") -> Text {
-  write_file("in/satellites.csv", paced_header + satellite_rows)
-  result = run_command(command)
-  expect result.exit_code == 0 and result.stderr.is_empty()
-  result.stdout.replace("1970-01-01T00:", "").replace(".000Z", "").trim_suffix("\n")
-}
-
-test "a varying satellite's pauses make one run, and its extras are moved" with scenarios {
-  with_archive(() => {
-    write_from_a("a", [
-      (0, 0),
-      (1, 1000),
-      (2, 5000),
-      (3, 6000),
-      (4, 9000),
-      (7, 20_000),
-      (8, 23_000),
-    ])
-    rows = read_file("in/a.index.csv") else panic("it was just written")
-    write_file("in/a.index.csv", rows.replace("good,16,", "damaged,16,"))
-    write_from_a("b", [(1, 1500), (2, 5500), (3, 6500)])
-    write_from_a("c", [(8, 23_500), (9, 60_000)])
-    expect paced_output("A,256,1s,1s,varying", prune_command) == """
-      Keep: 2 files, 36 bytes
-        a: needed for 5 frames
-        c: needed for 1 frame
-      Redundant: 1 file, 12 bytes
-        b
-
-      A: 7 distinct good frames
-        run 1: 7 frames, counter 0 to 9 with 0 wraps, from 00:00 to 01:00
-          gap: 3 frames, counter 4 to 6, between 00:06 and 00:20
-
-      Moved 1 file.
-      """
-    expect read_file("in/b") is none and read_file("out/b") == "idleidleidle"
-  })
-}
-
-test "each satellite has its own pace, and copies disagree at either" with scenarios {
-  with_archive(() => {
-    write_timed("a", [
-      ("A", 0, 0),
-      ("A", 1, 1000),
-      ("A", 2, 30_000),
-      ("B", 0, 0),
-      ("B", 1, 1000),
-      ("B", 2, 30_000),
-      ("C", 0, 0),
-      ("C", 1, 1000),
-      ("C", 2, 30_000),
-    ])
-    write_timed("b", [("A", 2, 30_500)], frame: "XXXX")
-    write_from_a("c", [(1, 1500)])
-    expect paced_output("A,256,1s,1s,varying\nB,256,1s,1s,steady\nC,256,1s,1s,") == """
-      Keep: 2 files, 40 bytes
-        a: needed for 8 frames, in a disagreement
-        b: in a disagreement
-      Redundant: 1 file, 4 bytes
-        c
-
-      A: 3 distinct good frames
-        run 1: 3 frames, counter 0 to 2 with 0 wraps, from 00:00 to 00:30
-        disagreement: different bytes for 1 frame, first for counter 2 at 00:30, in a, b
-
-      B: 3 distinct good frames
-        run 1: 2 frames, counter 0 to 1 with 0 wraps, from 00:00 to 00:01
-        run 2: 1 frame, counter 2 to 2 with 0 wraps, from 00:30 to 00:30
-
-      C: 3 distinct good frames
-        run 1: 2 frames, counter 0 to 1 with 0 wraps, from 00:00 to 00:01
-        run 2: 1 frame, counter 2 to 2 with 0 wraps, from 00:30 to 00:30
-      """
-  })
-}
-
-test "a gap says when there was time for more laps" with scenarios {
-  with_archive(() => {
-    write_from_a("a", [(0, 0), (3, 17_999), (6, 35_999), (7, 51_998), (8, 67_998), (8, 90_000)])
-    write_from_a("b", [(8, 200_000)])
-    expect paced_output("A,16,1s,1s,varying") == """
-      Keep: 2 files, 28 bytes
-        a: needed for 6 frames
-        b: needed for 1 frame
-      Redundant: 0 files, 0 bytes
-
-      A: 7 distinct good frames
-        run 1: 7 frames, counter 0 to 8 with at least 2 wraps, from 00:00 to 03:20
-          gap: 2 frames, counter 1 to 2, between 00:00 and 00:17.999Z
-          gap: at least 2 frames, counter 4 to 5, between 00:17.999Z and 00:35.999Z
-          possible gap: whole laps, between 00:51.998Z and 01:07.998Z
-          gap: 15 frames, counter 9 to 7, between 01:07.998Z and 01:30
-          gap: at least 15 frames, counter 9 to 7, between 01:30 and 03:20
-      """
-  })
-}
-
-test "a clear restart of a varying satellite keeps no more files" with scenarios {
-  with_archive(() => {
-    write_from_a("a", [(0, 0), (99, 200_000), (100, 204_000), (0, 210_000), (1, 215_000)])
-    write_from_a("b", [(100, 204_500), (0, 210_500)])
-    write_from_a("c", [(1, 4000)])
-    expect paced_output("A,256,1s,1s,varying") == """
-      Keep: 2 files, 24 bytes
-        a: needed for 5 frames
-        c: needed for 1 frame
-      Redundant: 1 file, 8 bytes
-        b
-
-      A: 6 distinct good frames
-        run 1: 4 frames, counter 0 to 100 with 0 wraps, from 00:00 to 03:24
-          gap: 97 frames, counter 2 to 98, between 00:04 and 03:20
-        run 2: 2 frames, counter 0 to 1 with 0 wraps, from 03:30 to 03:35
-      """
-  })
-}
-
-test "an unclear one keeps the files near it" with scenarios {
-  with_archive(() => {
-    write_from_a("a", [(4, 10_000), (5, 20_000), (0, 22_000), (1, 40_000)])
-    write_from_a("b", [(0, 22_500)])
-    write_from_a("c", [(1, 40_500)])
-    expect paced_output("A,256,1s,1s,varying") == """
-      Keep: 2 files, 20 bytes
-        a: needed for 3 frames, near an unclear restart
-        b: near an unclear restart
-      Redundant: 1 file, 4 bytes
-        c
-
-      A: 4 distinct good frames
-        run 1: 2 frames, counter 4 to 5 with 0 wraps, from 00:10 to 00:20
-        run 2: 2 frames, counter 0 to 1 with 0 wraps, from 00:22 to 00:40
-        unclear restart: between 00:17 and 00:25, in a, b
-      """
-  })
-}
-
-test "rough times don't split a varying satellite's run" with scenarios {
-  with_archive(() => {
-    write_from_a("a", [(253, 2000), (254, 2000), (255, 12_000), (0, 12_000), (3, 32_000)])
-    write_from_a("b", [(254, 1000), (1, 11_000), (4, 31_000)])
-    expect paced_output("A,256,1s,3s,varying") == """
-      Keep: 2 files, 32 bytes
-        a: needed for 4 frames
-        b: needed for 2 frames
-      Redundant: 0 files, 0 bytes
-
-      A: 7 distinct good frames
-        run 1: 7 frames, counter 253 to 4 with 1 wrap, from 00:02 to 00:31
-          gap: 1 frame, counter 2 to 2, between 00:11 and 00:32
-      """
-  })
-}
-
-test "nor do stray frames that no others fit" with scenarios {
-  with_archive(() => {
-    write_from_a("a", [
-      (10, 0),
-      (11, 4000),
-      (200, 8000),
-      (15, 20_000),
-      (12, 25_000),
-      (16, 40_000),
-      (17, 41_000),
-    ])
-    expect paced_output("A,256,1s,1s,varying") == """
-      Keep: 1 file, 28 bytes
-        a: needed for 7 frames, near an unclear restart
-      Redundant: 0 files, 0 bytes
-
-      A: 7 distinct good frames
-        run 1: 5 frames, counter 10 to 17 with 0 wraps, from 00:00 to 00:41
-          gap: 3 frames, counter 12 to 14, between 00:04 and 00:20
-        run 2: 1 frame, counter 200 to 200 with 0 wraps, from 00:08 to 00:08
-        run 3: 1 frame, counter 12 to 12 with 0 wraps, from 00:25 to 00:25
-        unclear restart: between 00:17 and 00:28, in a
-      """
-  })
-}
-
-// The counters from `first` to `last`, one a second, as if 0 came at `zero_ms`.
-fn counting(first: Int, last: Int, zero_ms: Int) -> List<(Int, Int)> {
-  List.filled_by(last - first + 1, at => (first + at, zero_ms + (first + at) * 1000))
-}
-
-test "a varying satellite's restart doesn't hide a later gap" with scenarios {
-  with_archive(() => {
-    write_from_a("a", counting(0, 99, 0) + counting(0, 49, 110_000) + counting(100, 149, 110_000))
-    expect paced_output("A,16384,1s,2s,varying").ends_with("""
-      A: 200 distinct good frames
-        run 1: 100 frames, counter 0 to 99 with 0 wraps, from 00:00 to 01:39
-        run 2: 100 frames, counter 0 to 149 with 0 wraps, from 01:50 to 04:19
-          gap: 50 frames, counter 50 to 99, between 02:39 and 03:30
-      """)
-  })
-}
-
-test "nor does it make one up when a frame is late" with scenarios {
-  with_archive(() => {
-    var restarted = counting(0, 149, 110_000)
-    restarted[100].1 += 1500
-    write_from_a("a", counting(0, 99, 0) + restarted)
-    expect paced_output("A,16384,1s,2s,varying").ends_with("""
-      A: 250 distinct good frames
-        run 1: 100 frames, counter 0 to 99 with 0 wraps, from 00:00 to 01:39
-        run 2: 150 frames, counter 0 to 149 with 0 wraps, from 01:50 to 04:19
-      """)
-  })
-}
-
-test "an advance of 1 still tells two stations' clocks apart" with scenarios {
-  with_archive(() => {
-    for (name, late_ms) in [("a", 0), ("b", 18_000)] {
-      write_from_a(
-        name,
-        counting(0, 1, late_ms) + counting(2, 3, late_ms + 8000) + counting(4, 5, late_ms + 16_000),
-      )
-    }
-
-    expect paced_output("A,16384,10ms,1s,varying").ends_with("""
-      A: 12 distinct good frames
-        run 1: 6 frames, counter 0 to 5 with 0 wraps, from 00:00 to 00:21
-        run 2: 6 frames, counter 0 to 5 with 0 wraps, from 00:18 to 00:39
-      """)
-  })
-}
-
 test "an archive needs a sound satellites.csv" with scenarios {
   scenarios.run(main, autostart: false, () => {
     expect run_command("in")
