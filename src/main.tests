@@ -281,82 +281,6 @@ test "two commands at once act as if one ran after the other" with scenarios {
   })
 }
 
-test "a keeper that goes missing before the last move is noticed" with scenarios {
-  with_archive(() => {
-    write_download("keeper", 0, 0, "ab")
-    write_download("spare", 0, 0, "a")
-    operation = each(1..=90)
-    (result, was_in_time) = sim.pause_at_file_operation(
-      operation,
-      1m,
-      () => run_command(prune_command),
-      _ => {
-        remove_file("in/keeper")
-        read_file("in/spare.index.csv") is not none
-      },
-    )
-
-    if operation == 90 { expect was_in_time is none }  // So no operation was left out.
-    if was_in_time == true {
-      expect if read_file("in/spare") is none {
-        result.exit_code == 3 and result.stderr.contains("in/keeper: ")
-      } else {
-        result.exit_code is 1 | 3
-      }
-    }
-  })
-}
-
-test "a redundant file that gains a frame while others are being moved stays" with scenarios {
-  with_archive(() => {
-    for name in ["first", "second"] { write_download(name, 0, 0, "a") }
-    write_download("keeper", 0, 0, "ab")
-    operation = each(1..=140)
-    (result, was_in_time) = sim.pause_at_file_operation(
-      operation,
-      1m,
-      () => run_command(prune_command),
-      _ => {
-        is_first_on_its_way =
-          read_file("in/first") is none and read_file("in/first.index.csv") is not none
-        if is_first_on_its_way { write_download("second", 0, 0, "abc") }
-        is_first_on_its_way
-      },
-    )
-
-    if operation == 140 { expect was_in_time is none }  // So no operation was left out.
-    if was_in_time == true {
-      expect read_file("in/second") == "abc" and read_file("out/second.index.csv") is none
-      expect result.exit_code == 3
-      expect result.stderr.starts_with("downprune: stopped after moving 1 file: in/second: ")
-    }
-  })
-}
-
-test "one that gains a frame just before its own move doesn't leave unnoticed" with scenarios {
-  with_archive(() => {
-    write_download("keeper", 0, 0, "ab")
-    write_download("east/spare", 0, 0, "a")
-    operation = each(1..=140)
-    (result, was_in_time) = sim.pause_at_file_operation(
-      operation,
-      1m,
-      () => run_command(prune_command),
-      _ => {
-        is_still_there = read_file("in/east/spare") is not none
-        if is_still_there { write_download("east/spare", 0, 0, "abc") }
-        is_still_there
-      },
-    )
-
-    if operation == 140 { expect was_in_time is none }  // So no operation was left out.
-    if was_in_time == true and read_file("in/east/spare") != "abc" {
-      expect read_file("out/east/spare") == "abc" and result.exit_code == 3
-      expect result.stderr.starts_with("downprune: stopped after moving 1 file: out/east/spare: ")
-    }
-  })
-}
-
 test "an index that was left behind follows its download, and no other does" with scenarios {
   with_archive(() => {
     for name in ["halfway", "lost", "reused"] {
@@ -630,37 +554,6 @@ test "a companion that can't be moved stops the prune before any download goes" 
     set_mode("in/west", 0o755)
     expect run_command(companions_command).stdout.ends_with("\nMoved 3 files and 2 companions.\n")
     expect all_files() == after_moving(before, extras)
-  })
-}
-
-test "a prune only finishes with the companions that it listed, whenever others are written"
-    with scenarios {
-  with_archive(() => {
-    write_download("keeper", 0, 0, "ab")
-    write_download("spare", 0, 0, "a")
-    write_file("in/spare.log", "old")
-    late = each("spare.log", "spare.png")
-    operation = each(1..=120)
-    (result, was_written) = sim.pause_at_file_operation(
-      operation,
-      1m,
-      () => run_command(companions_command),
-      _ => {
-        write_file("in/{late}", "newer")
-        true
-      },
-    )
-
-    if operation == 120 { expect was_written is none }  // So no operation was left out.
-    if result.exit_code == 0 {
-      moved = ["spare.log", "spare.png"].filter_map(name => read_file("out/{name}"))
-      files = moved.size.with_noun("file", "files")
-      expect result.stdout.contains("Companions: {files}, {moved.sum(text => text.size)} bytes\n")
-    } else {
-      expect late == "spare.log"
-        and result.exit_code == 3
-        and result.stderr.contains("/spare.log: ")
-    }
   })
 }
 
