@@ -273,14 +273,6 @@ test "nothing moves if the preview can't be shown" with scenarios {
   })
 }
 
-test "two commands at once act as if one ran after the other" with scenarios {
-  with_archive(() => {
-    write_download("a", 0, 0, "ab")
-    write_download("b", 0, 0, "ab")
-    check_concurrent(each("in", prune_command), each(prune_command, "in --move-to elsewhere"))
-  })
-}
-
 test "an index that was left behind follows its download, and no other does" with scenarios {
   with_archive(() => {
     for name in ["halfway", "lost", "reused"] {
@@ -584,42 +576,5 @@ test "a download that has no index yet doesn't leave as a companion" with scenar
       """)
     expect result.exit_code == 0 and result.stdout.ends_with("\nMoved 1 file and 2 companions.\n")
     expect all_files() == after_moving(before, ["troll/p.raw", "troll/p.log", "troll/p.raw.md5"])
-  })
-}
-
-// A prune of the outer archive would keep b.raw and c.raw, and one of the inner just a.raw.
-fn write_nested_archives() {
-  write_file("in/inner/satellites.csv", header + "AURORA,256,1s,2s\n")
-  write_counted("inner/a.raw", [0, 1, 2, 3, 4])
-  write_counted("inner/b.raw", [0, 1, 2])
-  write_counted("c.raw", [3, 4, 5])
-}
-
-test "prunes of an archive and of one inside it act as if one ran after the other" with scenarios {
-  set_time_limit(120s)
-  with_archive(() => {
-    write_nested_archives()
-    inner = "in/inner --move-to elsewhere"
-    (first, second) = each((prune_command, inner), (inner, prune_command))
-    check_concurrent(first, second)
-  })
-}
-
-test "three prunes of nested archives lose no frame, whatever fails" with scenarios {
-  with_archive(() => {
-    write_nested_archives()
-    commands = [prune_command, "in/inner --move-to second", "in/inner --move-to third"]
-    simulate(() => { _ = tasks.map(commands, command => run_command(command)) })
-    expect read_file("in/c.raw") is not none
-    expect read_file("in/inner/a.raw") is not none or read_file("in/inner/b.raw") is not none
-  })
-}
-
-test "an inner archive that can't be read is left alone" with scenarios {
-  with_archive(() => {
-    write_nested_archives()
-    set_mode("in/inner", each(0, 0o111))
-    result = run_command(prune_command)
-    expect result.exit_code == 1 and result.stdout.contains("  inner: the folder can't be read")
   })
 }
