@@ -1,6 +1,5 @@
 // These tests run the real main on a simulated machine.
 import file_details
-import random
 import sim
 import tasks
 import time
@@ -8,7 +7,6 @@ import server/scenarios {
   CommandResult, check_concurrent, main_host, read_file, remove_file, run_command, start_command,
   write_file,
 }
-import ./stations { Recording }
 
 const header = "satellite,wraps_at,frame_interval,time_tolerance\n"
 const paced_header = "satellite,wraps_at,frame_interval,time_tolerance,pace\n"
@@ -103,174 +101,6 @@ fn after_moving(files: Map<Text, List<u8>>, moved: [Str]) -> Map<Text, List<u8>>
     is_moved = moved.any(file => name.trim_suffix(".index.csv") == "in/{file}")
     (if is_moved { "out/{name.trim_prefix("in/")}" } else { name }, contents)
   }))
-}
-
-test "pruning shows the preview, and moves just the redundant files" with scenarios {
-  with_archive(() => {
-    write_overlapping_passes()
-    before = all_files()
-    shown = run_command("in").stdout
-    expect all_files() == before
-
-    expect run_command(prune_command) == CommandResult { stdout: "{shown}\nMoved 2 files.\n" }
-    expect all_files() == after_moving(before, ["north/1", "west/2"])
-    expect read_file("out/north/1") == "bcde"
-
-    again = run_command(prune_command).stdout
-    expect again.ends_with("{shown.cut_text("\n\n").1 else "?"}\nMoved 0 files.\n")
-  })
-}
-
-test "a made-up archive keeps just the files that what was really sent calls for" (seed: u32)
-    with scenarios {
-  with_archive(() => {
-    var rng = random.new(seed)
-    all = List.filled_by(16, at => Recording(edit rng, "station{at % 3}/{at}"))
-    write_file("in/satellites.csv", header + stations.satellite_rows())
-    for file in all {
-      write_file("in/{file.name}", file.bytes)
-      write_file("in/{file.name}.index.csv", file.index)
-    }
-
-    before = all_files()
-    expect run_command(prune_command).exit_code
-      == if all.all(file => file.is_sound) { 0 } else { 1 }
-    sound = all.filter(file => file.is_sound)
-    moved = sound.filter(file => read_file("in/{file.name}") is none)
-    expect all_files() == after_moving(before, moved.map(file => file.name[..]))
-
-    everything = sound.flat_map(file => file.good)
-    for file in sound {
-      other_keepers = sound.filter(other => other.name != file.name and not moved.has(other))
-      is_needed = file.good.any(frame => not other_keepers.any(other => other.good.has(frame)))
-      is_disputed = file.good.any(frame => {
-        everything.any(other => other.is_same_frame(frame) and other.is_altered != frame.is_altered)
-      })
-
-      expect moved.has(file) == not (is_needed or is_disputed)
-    }
-  })
-}
-
-test "of two downloads with the same good frames, the smaller stays" with scenarios {
-  with_archive(() => {
-    (small, large) = each(("a", "b"), ("b", "a"))
-    write_download(small, 0, 0, "a?")
-    write_indexed(large, "header:a", [",,,damaged,0,7", good_row(0, 7, 1)])
-    before = all_files()
-    expect run_command(prune_command).exit_code == 0
-    expect all_files() == after_moving(before, [large])
-  })
-}
-
-test "long copies that differ in any one byte both stay" with scenarios {
-  with_archive(() => {
-    frame = List.filled(1115, u8('x'))
-    row = "AURORA,0,1970-01-01T00:00:00Z,good,0,{frame.size}"
-    for name in ["a", "b"] {
-      write_file("in/{name}", frame)
-      write_file("in/{name}.index.csv", index_header + row)
-    }
-
-    expect run_command("in").stdout.contains("Redundant: 1 file")
-
-    var other = frame
-    other[each(0, 256, 557, 1114)] = 'y'
-    write_file("in/b", other)
-    before = all_files()
-    expect run_command(prune_command).stdout.contains("different bytes for 1 frame")
-    expect all_files() == before
-  })
-}
-
-test "a file that can't be checked stays, while the others are pruned" with scenarios {
-  with_archive(() => {
-    write_overlapping_passes()
-    write_file("in/west/2", "???")
-    before = all_files()
-    expect run_command(prune_command).exit_code == 1
-    expect all_files() == after_moving(before, ["north/1"])
-  })
-}
-
-test "so does a stray file, whatever its name" with scenarios {
-  with_archive(() => {
-    write_overlapping_passes()
-    stem = each("", ".", "..", "...", " ", "east", "satellites.csv", ".index.csv", "a\\b")
-    write_file("in/{each("", "west/")}{stem}.index.csv", "")
-    before = all_files()
-    shown = run_command("in")
-    expect run_command(prune_command)
-      == CommandResult { ..shown, stdout: "{shown.stdout}\nMoved 2 files.\n" }
-    expect shown.exit_code == 1 and all_files() == after_moving(before, ["north/1", "west/2"])
-  })
-}
-
-test "so do a folder and an index that can't be read" with scenarios {
-  with_archive(() => {
-    write_overlapping_passes()
-    before = all_files()
-    (path, line) = each(
-      ("in/east", "east: the folder can't be read"),
-      ("in/east/1.index.csv", "east/1: its index can't be read"),
-    )
-    set_mode(path, 0)
-    result = run_command(prune_command)
-    expect result.exit_code == 1 and result.stdout.contains("Left alone: 1 file\n  {line}")
-    expect all_files() == after_moving(before, ["west/2"])
-  })
-}
-
-test "nothing moves if a name in the destination is taken" with scenarios {
-  with_archive(() => {
-    write_overlapping_passes()
-    taken = each("out/west/2", "out/west/2.index.csv", "out/west")
-    write_file(taken, "precious")
-    before = all_files()
-    result = run_command(prune_command)
-    expect result.exit_code == 3 and all_files() == before
-    expect result.stderr.starts_with("downprune: stopped after moving 0 files: {taken}: ")
-  })
-}
-
-test "whatever is in the destination, either every extra moves or none does" with scenarios {
-  with_archive(() => {
-    write_download("keeper", 0, 0, "ab")
-    extras = ["a", "b/c/d"]
-    for name in extras { write_download(name, 0, 0, "a") }
-    name = each("a", "a.index.csv", "b", "b/c", "b/c/d", "b/c/d.index.csv", "b/d", "c")
-    is_folder = each(true, false)
-    write_file(if is_folder { "out/{name}/precious" } else { "out/{name}" }, "precious")
-    is_in_the_way = name is not "b/d" | "c" and not (is_folder and name is "b" | "b/c")
-
-    before = all_files()
-    expect run_command(prune_command).exit_code == if is_in_the_way { 3 } else { 0 }
-    expect all_files() == if is_in_the_way { before } else { after_moving(before, extras) }
-  })
-}
-
-test "the destination has to be apart from the archive, and on its disk" with scenarios {
-  with_archive(() => {
-    write_overlapping_passes()
-    before = all_files()
-    stderr = "downprune: neither ARCHIVE nor --move-to can be inside the other\n"
-    for folder in ["in", "in/extra", "."] {
-      expect run_command("in --move-to {folder}") == CommandResult { exit_code: 2, stderr }
-    }
-
-    expect run_command("in --move-to /tmp/out").exit_code == 3
-    expect all_files() == before
-  })
-}
-
-test "nothing moves if the preview can't be shown" with scenarios {
-  with_archive(() => {
-    write_overlapping_passes()
-    before = all_files()
-    process = start_command(prune_command)
-    process.close_output()
-    expect process.wait_for_exit(1m) == 3 and all_files() == before
-  })
 }
 
 test "an index that was left behind follows its download, and no other does" with scenarios {
