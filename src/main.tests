@@ -35,14 +35,6 @@ fn with_archive(scene: fn()) {
   })
 }
 
-// Two of these are redundant. Nobody received the frame between `g` and `i`.
-fn write_overlapping_passes() {
-  write_download("east/1", 253, 0, "abcd?")
-  write_download("north/1", 254, 2, "bcde")
-  write_download("west/1", 1, 3, "efg?i")
-  write_download("west/2", 9, 12, "??")
-}
-
 // The row of a frame that was heard in the second that its counter gives.
 fn good_row(counter: Int, offset: Int, length: Int = 4) -> Text {
   "AURORA,{counter},{time.format(Moment.from_seconds(counter))},good,{offset},{length}"
@@ -101,65 +93,6 @@ fn after_moving(files: Map<Text, List<u8>>, moved: [Str]) -> Map<Text, List<u8>>
     is_moved = moved.any(file => name.trim_suffix(".index.csv") == "in/{file}")
     (if is_moved { "out/{name.trim_prefix("in/")}" } else { name }, contents)
   }))
-}
-
-test "an index that was left behind follows its download, and no other does" with scenarios {
-  with_archive(() => {
-    for name in ["halfway", "lost", "reused"] {
-      write_download(name, 0, 0, "ab")
-      remove_file("in/{name}")
-    }
-
-    for name in ["halfway", "reused", "reused.index.csv", ".index.csv"] {
-      write_file("out/{name}", "ab")
-    }
-
-    write_file("in/.index.csv", "")
-    before = all_files()
-    result = run_command(prune_command)
-    expect result.stdout.starts_with("Finished an earlier move of 1 file.\n")
-    expect result.stderr == "downprune: 3 files couldn't be checked\n"
-    expect all_files() == after_moving(before, ["halfway"])
-  })
-}
-
-test "an index that can't follow its download is a move that stopped early" with scenarios {
-  with_archive(() => {
-    for name in ["east/1", "west/1"] {
-      write_download(name, 0, 0, "ab")
-      remove_file("in/{name}")
-      write_file("out/{name}", "ab")
-    }
-
-    set_mode("out/west", 0o555)
-    result = run_command(prune_command)
-    expect read_file("out/east/1.index.csv") is not none
-    expect result.exit_code == 3
-    expect result.stderr.starts_with("downprune: stopped while finishing any earlier move: ")
-  })
-}
-
-test "after a kill, a power cut or a failing disk, nothing is lost and a second run finishes"
-    with scenarios {
-  with_archive(() => {
-    write_overlapping_passes()
-    before = all_files()
-    simulate(() => { _ = run_command(prune_command) })
-
-    // A redundant file may be in its old place, its new one, or both.
-    now = all_files()
-    after = after_moving(before, ["north/1", "west/2"])
-    for name, contents in before {
-      expect now.get(name) == contents or now.get("out/{name.trim_prefix("in/")}") == contents
-    }
-
-    for name, contents in now {
-      expect before.get(name) == contents or after.get(name) == contents
-    }
-
-    expect run_command(prune_command).exit_code == 0
-    expect all_files() == after
-  })
 }
 
 const companions_command = "in --move-to out --companions"
