@@ -1,6 +1,6 @@
 // Which indexes are sound, and what becomes of a download whose index isn't.
 import server/scenarios { CommandResult, run_command, write_file }
-import ./downloads { good, in_step, index_header, junk, unlisted, write_download }
+import ./downloads { Part, good, in_step, index_header, junk, unlisted, write_download }
 import ./machine { after_moving, all_files, prune_command, with_archive }
 
 test "a download that was cut short stands in for nothing" with scenarios {
@@ -135,6 +135,33 @@ test "the preview names the first stretch that can't be a header" with scenarios
 
       A: 4 distinct good frames
         run 1: 4 frames, counter 0 to 3 with 0 wraps, from 1970-01-01T00:00:00.000Z to 1970-01-01T00:00:03.000Z
+
+      """
+    expect run_command("in")
+      == CommandResult { exit_code: 1, stdout, stderr: "downprune: 4 files couldn't be checked\n" }
+  })
+}
+
+test "the preview says what's wrong with a good frame's row" with scenarios {
+  with_archive(() => {
+    write_download("a.raw", in_step([0, 1]))
+    write_download("b.raw", [good(0, 0s), good(1, 1s, satellite: "B")])
+    write_download("c.raw", [good(256, 0s), good(1, 1s)])
+    write_download("d.raw", [good(0, 0s), Part { bytes: "A001", cells: "A,1,noon,good" }])
+    write_download("e.raw", [good(0, 0s), good(1, 1s).with_bytes("A001+")])
+    write_file("in/e.raw", "A000A001")
+    stdout = """
+      Keep: 1 file, 8 bytes
+        a.raw: needed for 2 frames
+      Redundant: 0 files, 0 bytes
+      Left alone: 4 files
+        b.raw: its index is unsound: line 3: the satellite isn't in satellites.csv
+        c.raw: its index is unsound: line 2: the counter has to be a whole number below the satellite's wraps_at
+        d.raw: its index is unsound: line 3: the time has to look like 2027-01-07T12:00:00.250Z
+        e.raw: its index is unsound: line 3: the frame runs past the end of the download
+
+      A: 2 distinct good frames
+        run 1: 2 frames, counter 0 to 1 with 0 wraps, from 1970-01-01T00:00:00.000Z to 1970-01-01T00:00:01.000Z
 
       """
     expect run_command("in")

@@ -1,5 +1,5 @@
 // Prunes that are cut off, and the runs that finish them.
-import server/scenarios { read_file, remove_file, run_command, write_file }
+import server/scenarios { CommandResult, read_file, remove_file, run_command, write_file }
 import ./downloads { in_step, write_download, write_overlapping_passes }
 import ./machine { after_moving, all_files, prune_command, set_mode, with_archive }
 
@@ -59,5 +59,33 @@ test "after a kill, a power cut or a failing disk, nothing is lost and a second 
 
     expect run_command(prune_command).exit_code == 0
     expect all_files() == after
+  })
+}
+
+test "a prune finishes an earlier move first, and reports an index whose download is lost"
+    with scenarios {
+  with_archive(() => {
+    write_download("a.raw", in_step([0, 1]))
+    write_download("b.raw", in_step([1]))
+    write_download("c.raw", in_step([2]))
+    for name in ["b.raw", "c.raw"] { remove_file("in/{name}") }
+    write_file("out/b.raw", "A001")
+    stdout = """
+      Finished an earlier move of 1 file.
+
+      Keep: 1 file, 8 bytes
+        a.raw: needed for 2 frames
+      Redundant: 0 files, 0 bytes
+      Left alone: 1 file
+        c.raw.index.csv: its download is missing
+
+      A: 2 distinct good frames
+        run 1: 2 frames, counter 0 to 1 with 0 wraps, from 1970-01-01T00:00:00.000Z to 1970-01-01T00:00:01.000Z
+
+      Moved 0 files.
+
+      """
+    expect run_command(prune_command)
+      == CommandResult { exit_code: 1, stdout, stderr: "downprune: 1 file couldn't be checked\n" }
   })
 }

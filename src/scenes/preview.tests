@@ -1,7 +1,7 @@
 // What the preview says of keepers, disagreements and unclear restarts.
 import server/scenarios { CommandResult, run_command }
 import ./downloads { good, in_step, write_download, write_overlapping_passes }
-import ./machine { with_archive }
+import ./machine { prune_command, short_output, with_archive }
 
 test "the preview shows keepers, redundant files, runs and gaps" with scenarios {
   with_archive(() => {
@@ -65,5 +65,45 @@ test "the preview says which files are near an unclear restart" with scenarios {
     expect stdout.ends_with(
       "  unclear restart: between 1970-01-01T00:00:04.000Z and 1970-01-01T00:00:16.000Z, in a, b\n"
     )
+  })
+}
+
+test "every file stays if a chain of close times links two that are too far apart" with scenarios {
+  with_archive(() => {
+    write_download("a.raw", in_step([7, 8], zero: 3s))
+    write_download("b.raw", in_step([7, 8], zero: 5s))
+    write_download("c.raw", in_step([7], zero: 7s))
+    expect short_output() == """
+      Keep: 3 files, 20 bytes
+        a.raw: in a disagreement
+        b.raw: in a disagreement
+        c.raw: in a disagreement
+      Redundant: 0 files, 0 bytes
+
+      A: 2 distinct good frames
+        run 1: 2 frames, counter 7 to 8 with 0 wraps, from 00:10 to 00:11
+        disagreement: times too far apart for 1 frame, first for counter 7 at 00:10, in a.raw, b.raw, c.raw
+      """
+  })
+}
+
+test "a repeated row keeps the files within three tolerances of it, and no others" with scenarios {
+  with_archive(() => {
+    write_download("a.raw", in_step([10, 10, 11, 12, 13, 14, 15, 16, 17]))
+    write_download("b.raw", in_step([16]))
+    write_download("c.raw", in_step([17]))
+    expect short_output(prune_command) == """
+      Keep: 2 files, 40 bytes
+        a.raw: needed for 7 frames, near an unclear restart
+        b.raw: near an unclear restart
+      Redundant: 1 file, 4 bytes
+        c.raw
+
+      A: 8 distinct good frames
+        run 1: 8 frames, counter 10 to 17 with 0 wraps, from 00:10 to 00:17
+        unclear restart: between 00:04 and 00:16, in a.raw, b.raw
+
+      Moved 1 file.
+      """
   })
 }

@@ -1,6 +1,6 @@
 // The runs and gaps that the preview shows for a steady satellite.
 import server/scenarios
-import ./downloads { good, timed, write_download }
+import ./downloads { good, in_step, timed, write_download }
 import ./machine { short_output, with_archive, write_satellites }
 
 test "stray frames during a silence don't hide its gap" with scenarios {
@@ -130,5 +130,65 @@ test "a clock that's just beyond the tolerance makes no gap up" with scenarios {
         run 1: 3 frames, counter 0 to 2 with 0 wraps, from 00:00 to 00:03
         run 2: 3 frames, counter 0 to 2 with 0 wraps, from 00:03 to 00:06
       """)
+  })
+}
+
+test "two clocks show as one run if a station fills its own gap from another download"
+    with scenarios {
+  with_archive(() => {
+    write_download("a.raw", in_step([0, 1, 2, 3, 4, 5, 6, 7]))
+    write_download("b1.raw", in_step([1, 2, 5, 6], zero: 3s))
+    write_download("b2.raw", in_step([3, 4], zero: 2s))
+    expect short_output() == """
+      Keep: 2 files, 48 bytes
+        a.raw: needed for 8 frames
+        b1.raw: needed for 4 frames
+      Redundant: 1 file, 8 bytes
+        b2.raw
+
+      A: 12 distinct good frames
+        run 1: 12 frames, counter 0 to 7 with 0 wraps, from 00:00 to 00:07
+      """
+  })
+}
+
+test "a run ends where it would call another run's download missing" with scenarios {
+  with_archive(() => {
+    write_download("a1.raw", timed([(0, 0s), (1, 2s)]))
+    write_download("a2.raw", timed([(2, 3s)]))
+    write_download("b1.raw", timed([(0, 3s)]))
+    write_download("b2.raw", timed([(1, 4s), (2, 6s)]))
+    expect short_output() == """
+      Keep: 4 files, 24 bytes
+        a1.raw: needed for 1 frame
+        a2.raw: needed for 1 frame
+        b1.raw: needed for 1 frame
+        b2.raw: needed for 1 frame
+      Redundant: 0 files, 0 bytes
+
+      A: 5 distinct good frames
+        run 1: 3 frames, counter 0 to 2 with 0 wraps, from 00:00 to 00:06
+        run 2: 1 frame, counter 0 to 0 with 0 wraps, from 00:03 to 00:03
+        run 3: 1 frame, counter 2 to 2 with 0 wraps, from 00:03 to 00:03
+      """
+  })
+}
+
+test "a download's own times join its frames across a stray, whatever the preview's times"
+    with scenarios {
+  with_archive(() => {
+    write_download("a.raw", in_step([0, 1]))
+    write_download("b.raw", timed([(1, 3s), (100, 10s), (20, 23s), (21, 24s)]))
+    expect short_output() == """
+      Keep: 2 files, 24 bytes
+        a.raw: needed for 1 frame
+        b.raw: needed for 3 frames
+      Redundant: 0 files, 0 bytes
+
+      A: 5 distinct good frames
+        run 1: 4 frames, counter 0 to 21 with 0 wraps, from 00:00 to 00:24
+          gap: 18 frames, counter 2 to 19, between 00:01 and 00:23
+        run 2: 1 frame, counter 100 to 100 with 0 wraps, from 00:10 to 00:10
+      """
   })
 }
