@@ -1,6 +1,6 @@
 import ./helpers { aurora, heard, pass }
+import ./made_up/right_clocks { Sky }
 import ./satellites { Pace }
-import ./sky { Sky }
 
 fn kept_of(file_count: Size, sightings: [Sighting]) -> List<Bool> {
   make([Reception { satellite: aurora, sightings }], List.filled(file_count, 1)).kept

@@ -1,5 +1,5 @@
 import ./helpers { aurora, bursty, heard }
-import ./sky { Sky }
+import ./made_up/right_clocks { Sky }
 
 fn unclear_in(
   sightings: [Sighting],

@@ -1,7 +1,7 @@
 import random
-import ./clocks { Receipt }
+import ./made_up/wrong_clocks { Receipt }
 import ./helpers { aurora, bursty, heard, pass }
-import ./sky { Sky }
+import ./made_up/right_clocks { Sky }
 import ./ties { Position }
 
 fn runs_of(sightings: [Sighting], satellite: Satellite = aurora) -> List<Run> {
@@ -255,8 +255,8 @@ test "no wrong clock hides a download's gap, or loses a frame that every station
   var rng = random.new(seed)
   for _ in 0..100 {
     stations = 2 + rng.below(3)
-    numbers = clocks.draw_pass(edit rng)
-    receipts = clocks.draw_receipts(edit rng, numbers, stations)
+    numbers = wrong_clocks.draw_pass(edit rng)
+    receipts = wrong_clocks.draw_receipts(edit rng, numbers, stations)
     found = runs_of(receipts.map(each => each.sighting))
     for number in numbers[0]..=numbers[numbers.size - 1] {
       copies = receipts.count(each => each.number == number)
@@ -273,7 +273,7 @@ test "stations that hear one pass but have no copies in common each show as they
 ) {
   var rng = random.new(seed)
   for _ in 0..100 {
-    numbers = clocks.draw_pass(edit rng)
+    numbers = wrong_clocks.draw_pass(edit rng)
     var downloads = List.filled(2 + rng.below(3), List<Sighting>())
     step_ms = 2250 + 250 * rng.below(8)
     heard_by_all = numbers[rng.below(numbers.size)]

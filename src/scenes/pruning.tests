@@ -1,7 +1,7 @@
 // Which files a prune moves, and when it moves none.
 import random
 import server/scenarios { CommandResult, read_file, run_command, start_command, write_file }
-import ../stations { Recording }
+import ../made_up/download_files { Recording }
 import ./downloads { damaged, good, in_step, junk, write_download, write_overlapping_passes }
 import ./machine {
   after_moving, all_files, prune_command, satellite_columns, set_mode, with_archive,
@@ -28,7 +28,7 @@ test "a made-up archive keeps just the files that what was really sent calls for
   with_archive(() => {
     var rng = random.new(seed)
     all = List.filled_by(16, at => Recording(edit rng, "station{at % 3}/{at}"))
-    write_file("in/satellites.csv", "{satellite_columns}\n{stations.satellite_rows()}")
+    write_file("in/satellites.csv", "{satellite_columns}\n{download_files.satellite_rows()}")
     for file in all {
       write_file("in/{file.name}", file.bytes)
       write_file("in/{file.name}.index.csv", file.index)

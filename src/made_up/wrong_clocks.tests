@@ -1,10 +1,11 @@
-// Stations that hear one pass of a steady satellite, each by its own wrong clock.
+// Makes up the sightings of stations that each have their own wrong clock. Use it to test the gaps
+// in one pass of a steady satellite, with no restart.
 import random
-import ./frames { Sighting }
-import ./helpers { heard }
+import ../frames { Sighting }
+import ../helpers { heard }
 
 // The pass is shorter than a lap, so a counter says which frame it is. `number` doesn't wrap.
-pub data Receipt { station: Size, number: Int, sighting: Sighting }
+pub data Receipt { number: Int, sighting: Sighting }
 
 // The numbers of the frames that reach the ground.
 pub fn draw_pass(edit rng: random.Rng) -> List<Int> {
@@ -20,7 +21,7 @@ pub fn draw_pass(edit rng: random.Rng) -> List<Int> {
 // new download at any of them, and may share them out between two downloads at once.
 pub fn draw_receipts(edit rng: random.Rng, numbers: [Int], stations: Size) -> List<Receipt> {
   var receipts = List<Receipt>(), file = 0
-  for station in 0..stations {
+  for _ in 0..stations {
     error_ms = 250 * rng.below([20, 40, 400][rng.below(3)])
     percent_lost = [0, 0, 10, 40][rng.below(4)]
     percent_cut = [0, 10, 50][rng.below(3)]
@@ -30,7 +31,7 @@ pub fn draw_receipts(edit rng: random.Rng, numbers: [Int], stations: Size) -> Li
       if rng.below(100) < percent_lost { continue }
       ms = number * 1000 + error_ms + 250 * rng.below(9)
       sighting = heard(file + rng.below(at_once), u8.wrap(number), ms)
-      receipts.push(Receipt { station, number, sighting })
+      receipts.push(Receipt { number, sighting })
     }
   }
 

@@ -1,9 +1,10 @@
-// A simulated satellite and its ground stations. It knows which frame each copy really is, which
-// the program can only work out.
+// Makes up the sightings of stations whose clocks are within the tolerance. Use it to test laps,
+// restarts or a varying pace. It knows which frame each copy really is, which the program can only
+// work out.
 import random
-import ./frames { Reception }
-import ./helpers { aurora, heard }
-import ./satellites { Pace, Satellite }
+import ../frames { Reception }
+import ../helpers { aurora, heard }
+import ../satellites { Pace, Satellite }
 
 const wraps_at = 32
 

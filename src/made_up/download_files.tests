@@ -1,5 +1,5 @@
-// Makes up a whole archive, and remembers what each download really holds. It uses none of the
-// program's own code.
+// Makes up the bytes and indexes of downloads, some of them damaged or unsound, and remembers what
+// each really holds. Use it to test the whole command. It uses none of the program's own code.
 import random
 import time
 
