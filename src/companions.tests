@@ -51,7 +51,7 @@ test "a link is never a companion" {
   expect moving_names() == ["a.log"]
 }
 
-test "nor is a download, an index or the archive's satellites.csv" {
+test "a download, an index or the archive's satellites.csv is never a companion" {
   for name in ["satellites.raw", "satellites.bin", "old/satellites.raw"] { put_download(name) }
   put_download("satellites.kept.raw")
   put_download("satellites.unsound.raw", "unlisted")
@@ -59,7 +59,7 @@ test "nor is a download, an index or the archive's satellites.csv" {
   expect moving_names(["satellites.kept.raw"]) == ["old/satellites.csv", "satellites.log"]
 }
 
-test "nor is a file with the ending of any indexed download" {
+test "a file with the ending of any indexed download is never a companion" {
   for name in ["a.raw", "far/kept.bin", "far/dot.", "far/.txt"] { put_download(name) }
   put_download("far/unsound.dat", "unlisted")
   put(["a.2.raw", "a.bin", "a.dat", "a.", "a.RAW", "a.raw.md5", "a.xraw", "a.txt"])
@@ -87,7 +87,7 @@ test "a download that can't be checked holds its companions back" {
   expect moving_names().is_empty()
 }
 
-test "a folder that can't be read doesn't, and nor does an index on its own" {
+test "neither a folder that can't be read nor an index on its own holds a companion back" {
   put_download("a.raw")
   put(["a.log", "a.index.txt", "a.index.csv", "a.plots/snr.png"])
   file_details.chmod("in/a.plots", 0)

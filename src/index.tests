@@ -149,7 +149,7 @@ test "whatever its damaged rows hold, an index is refused or gives every good fr
   }
 }
 
-test "it isn't refused if their cells are quoted" (seed: u32) {
+test "an index isn't refused if its damaged rows' cells are quoted" (seed: u32) {
   made_up = garbled_index(seed, is_quoted: true)
   entries = parse(made_up.text, known, made_up.download_size).entries
   expect entries.map(entry => Int(entry.offset)) == made_up.good

@@ -138,7 +138,7 @@ test "a file that only looks like a moved download's index stays" {
   expect source.list_names().size == 4
 }
 
-test "nor does one that would be the index of . or .. get in the way" {
+test "a file that would be the index of . or .. doesn't get in the way of finishing a move" {
   Fs.write_file("in/{each("..index.csv", "east/...index.csv")}", "")
   expect finish_interrupted(io.Folder.open_to_edit("in"), io.Folder.open_or_create("out")) == 0
 }

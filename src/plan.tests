@@ -20,7 +20,7 @@ test "the same counters and bytes don't stand in from another lap or restart" {
   expect kept_of(2, pass(0, 0, 9, 0) + pass(1, 0, 9, 12_000)) == [true, true]
 }
 
-test "nor do they from another satellite" {
+test "the same counters and bytes don't stand in from another satellite" {
   boreas = Satellite { ..aurora, name: "BOREAS" }
   receptions = [
     Reception { satellite: aurora, sightings: pass(0, 0, 9, 0) },
@@ -40,7 +40,7 @@ test "a frame from before a quick restart doesn't stand in for one from after it
   expect kept_of(2, both + [heard(1, 1, 1000)]) == [true, true]
 }
 
-test "nor does it when a stray row comes between the two boots" {
+test "a frame doesn't stand in across a quick restart that has a stray row in its middle" {
   both = [heard(0, 0, 0), heard(0, 99, 1000), heard(0, 0, 2000), heard(0, 1, 3000)]
   expect kept_of(2, both + [heard(1, 1, 1000)]) == [true, true]
 }
@@ -76,7 +76,7 @@ test "no frame that was really sent is lost, however the satellite restarts" (se
   expect sky.frames_in(kept_under(sky)) == sky.all_frames()
 }
 
-test "nor is one lost when an index shows that the times can't tell laps apart" (seed: u32) {
+test "no frame is lost when an index shows that the times can't tell laps apart" (seed: u32) {
   sky = Sky(seed, stations: 4, restarts: false).with_coarse_times()
   expect sky.frames_in(kept_under(sky)) == sky.all_frames()
 }

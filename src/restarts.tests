@@ -34,13 +34,13 @@ test "a counter that steps back a little casts doubt on every file with a frame 
   ]) == [(94, 107, [0, 2, 3])]
 }
 
-test "so does one that repeats, or falls a little behind its times" {
+test "a counter that repeats, or falls a little behind its times, is an unclear restart" {
   expect unclear_in([heard(0, 0, 100_000), heard(0, 0, 100_000)]) == [(94, 106, [0])]
   expect unclear_in([heard(0, 0, 100_000), heard(0, 1, 107_000)]) == [(94, 113, [0])]
   expect unclear_in([heard(0, 0, 100_000), heard(0, 1, 107_001)]).is_empty()
 }
 
-test "so does one that an index lists again too soon, whatever rows are between" {
+test "a counter that an index lists again too soon is unclear, whatever rows are between" {
   start = [heard(0, 0, 100_000), heard(0, 99, 101_000)]
   expect unclear_in(start + [heard(0, 0, 106_000)]) == [(94, 112, [0])]
   expect unclear_in(start + [heard(0, 0, 94_000)]) == [(88, 106, [0])]
