@@ -1,32 +1,28 @@
 #!/usr/bin/env python3
 """Kills the built program partway through a folder of many companions, and then runs it again. To
 try another size: companions.py PASSES"""
-import datetime
 import os
 import pathlib
 import subprocess
 import sys
 import time
 
+from archives import run, start, write_download, write_satellites
+
 passes = int(sys.argv[1]) if sys.argv[1:] else 200
-START = datetime.datetime(2027, 1, 7)
 archive, extras = pathlib.Path("in/troll"), pathlib.Path("out/troll")
-archive.mkdir(parents=True)
-pathlib.Path("in/satellites.csv").write_text(
-    "satellite,wraps_at,frame_interval,time_tolerance\nA,256,1s,2s\n")
+write_satellites("in", ["AURORA,256,1s,2s"])
 
 
 def write_pass(stem, numbers):
-    rows = ["satellite,counter,time,status,offset,length"]
-    for offset, number in enumerate(numbers):
-        heard = (START + datetime.timedelta(seconds=number)).isoformat()
-        rows.append(f"A,{number % 256},{heard}Z,good,{offset},1")
-    files = {f"{stem}.raw": "x" * len(numbers), f"{stem}.raw.index.csv": "\n".join(rows)}
-    for ending in ["log", "raw.sha256", "snr.png"]:
-        files[f"{stem}.{ending}"] = f"the {ending} of {stem}"
-    for name, text in files.items():
-        (archive / name).write_text(text)
-    return files
+    """Returns the text of each file that it writes, by name."""
+    frames = [(number % 256, number) for number in numbers]
+    write_download(archive / f"{stem}.raw", frames, contents=b"x" * len(frames))
+    companion_endings = ["log", "raw.sha256", "snr.png"]
+    for ending in companion_endings:
+        (archive / f"{stem}.{ending}").write_text(f"the {ending} of {stem}")
+    names = [f"{stem}.{ending}" for ending in ["raw", "raw.index.csv", *companion_endings]]
+    return {name: (archive / name).read_text() for name in names}
 
 
 def contents(folder):
@@ -41,15 +37,15 @@ os.mkfifo(archive / "short0.pipe")
 os.symlink("nowhere", archive / "short0.link")
 
 began = time.monotonic()
-command = [os.environ["PROGRAM"], "in", "--move-to", "out", "--companions"]
+arguments = ["in", "--move-to", "out", "--companions"]
 
 # One kill is aimed among the companions, and one among the downloads.
 for awaited in ["short0.log", "short0.raw"]:
-    with subprocess.Popen(command, stdout=subprocess.DEVNULL) as prune:
+    with start(*arguments, stdout=subprocess.DEVNULL) as prune:
         while prune.poll() is None and not (extras / awaited).exists():
             time.sleep(0.001)
         prune.kill()
-report = subprocess.run(command, check=True, stdout=subprocess.PIPE, text=True).stdout
+report = run(*arguments)
 seconds = time.monotonic() - began
 
 assert contents(archive) == staying and contents(extras) == leaving

@@ -1,48 +1,43 @@
 #!/usr/bin/env python3
 """Prunes a large made-up archive with the built program, and checks what's left against what the
 satellites really sent. To try another size: large.py PASSES STATIONS FRAMES_PER_PASS"""
-import datetime
 import os
 import random
 import resource
-import subprocess
 import sys
 import time
+
+from archives import run, write_download, write_satellites
 
 passes, stations, pass_frames = map(int, sys.argv[1:] or (40, 6, 5000))
 WRAPS_AT = {"AURORA": 4096, "BOREAS": 10000}
 INTERVAL_MS = 10
 FRAME_BYTES = 64
-START = datetime.datetime(2027, 1, 7)
 rng = random.Random(1)
 
 # For each file, a bit for each frame of its pass that it has intact.
 intact = {}
 
 
-def write_download(name, satellite, first_number, start_ms):
+def write_pass(name, satellite, first_number, start_ms):
     clock_error = rng.randrange(-400, 400)
     first = max(0, rng.randrange(-pass_frames // 3, pass_frames // 3))
     end = min(pass_frames, pass_frames + rng.randrange(-pass_frames // 3, pass_frames // 3))
-    rows = ["satellite,counter,time,status,offset,length"]
+    frames, damaged = [], set()
     bits = ["0"] * pass_frames
     damaged_until = 0
     for at in range(first, end):
         if rng.random() < 0.002:
             damaged_until = at + rng.randrange(50)
         ms = start_ms + at * INTERVAL_MS + clock_error + rng.randrange(100)
-        heard = (START + datetime.timedelta(milliseconds=ms)).isoformat()
-        status = "damaged" if at < damaged_until else "good"
-        bits[at] = "1" if status == "good" else "0"
-        counter = (first_number + at) % WRAPS_AT[satellite]
-        rows.append(f"{satellite},{counter},{heard}Z,{status},{(at - first) * FRAME_BYTES},{FRAME_BYTES}")
+        if at < damaged_until:
+            damaged.add(len(frames))
+        else:
+            bits[at] = "1"
+        frames.append(((first_number + at) % WRAPS_AT[satellite], ms / 1000))
 
     # All frames have the same bytes, so only counters and times can tell them apart.
-    os.makedirs(os.path.dirname(f"in/{name}"), exist_ok=True)
-    with open(f"in/{name}", "wb") as download:
-        download.truncate((end - first) * FRAME_BYTES)
-    with open(f"in/{name}.index.csv", "w") as index:
-        index.write("\n".join(rows))
+    write_download(f"in/{name}", frames, satellite, FRAME_BYTES, damaged)
     return int("".join(bits), 2)
 
 
@@ -61,16 +56,12 @@ for number in range(passes):
     intact[number] = {}
     for station in range(stations):
         name = f"station{station}/pass{number}.raw"
-        intact[number][name] = write_download(name, satellite, first_number, start_ms)
+        intact[number][name] = write_pass(name, satellite, first_number, start_ms)
 
-with open("in/satellites.csv", "w") as satellites:
-    satellites.write("satellite,wraps_at,frame_interval,time_tolerance\n")
-    for satellite, wraps_at in WRAPS_AT.items():
-        satellites.write(f"{satellite},{wraps_at},{INTERVAL_MS}ms,1s\n")
+write_satellites("in", [f"{name},{wraps_at},{INTERVAL_MS}ms,1s" for name, wraps_at in WRAPS_AT.items()])
 
 began = time.monotonic()
-command = [os.environ["PROGRAM"], "in", "--move-to", "out"]
-report = subprocess.run(command, check=True, stdout=subprocess.PIPE, text=True).stdout
+report = run("in", "--move-to", "out")
 seconds = time.monotonic() - began
 
 moved = 0

@@ -1,15 +1,13 @@
 #!/usr/bin/env python3
 """Stalls a prune of each archive in a tree, and meanwhile runs a command on each other one. That
 has to wait just if one archive is inside the other, and no frame may be lost."""
-import datetime
 import itertools
-import os
 import pathlib
 import select
 import shutil
-import subprocess
 
-START = datetime.datetime(2027, 1, 7)
+from archives import start, write_download, write_satellites
+
 ARCHIVES = ["ar", "ar/in", "ar/in/x/y/deep", "ar/in2", "link", "other"]
 DOWNLOADS = {
     "ar/in/x/y/deep/a.raw": [0, 1, 2, 3, 4],
@@ -19,26 +17,16 @@ DOWNLOADS = {
     "other/e.raw": [7],
 }
 
+# These make the preview too long for a pipe, so a command stalls until that's read.
+LONG_NAMES = [f"{'B' * 20_000}{number}" for number in range(100)]
+
 
 def write_tree(top):
     for name, counters in DOWNLOADS.items():
-        rows = ["satellite,counter,time,status,offset,length"]
-        for offset, counter in enumerate(counters):
-            heard = (START + datetime.timedelta(seconds=counter)).isoformat()
-            rows.append(f"A,{counter},{heard}Z,good,{offset},1")
-        (top / name).parent.mkdir(parents=True, exist_ok=True)
-        (top / name).write_bytes(bytes(counters))
-        (top / f"{name}.index.csv").write_text("\n".join(rows))
+        write_download(top / name, [(counter, counter) for counter in counters], contents=bytes(counters))
     (top / "link").symlink_to("ar/in/x/y/deep")
     for archive in ARCHIVES:
-        (top / archive / "satellites.csv").write_text(
-            "satellite,wraps_at,frame_interval,time_tolerance\nA,256,1s,2s\n"
-            # These make the preview too long for a pipe, so a command stalls until that's read.
-            + "".join(f"{'B' * 20_000}{number},256,1s,2s\n" for number in range(100)))
-
-
-def start(*arguments):
-    return subprocess.Popen([os.environ["PROGRAM"], *arguments], stdout=subprocess.PIPE)
+        write_satellites(top / archive, [f"{name},256,1s,2s" for name in ["AURORA", *LONG_NAMES]])
 
 
 def prints_within(command, seconds):
