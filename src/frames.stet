@@ -108,7 +108,7 @@ pub fn Frame.disagreement(self, tolerance: Tolerance) -> Disagreement? {
     every b in @sightings { stands_in(a, b, tolerance) }
   }
 
-  first = @sightings[0]
+  first = @earliest()
   if @sightings.any(sighting => sighting.digest != first.digest) { return :bytes }
   if @sightings[@sightings.size - 1].time - first.time > tolerance { return :times }
   none
@@ -127,8 +127,10 @@ pub fn Frame.holders(self) -> List<Size> {
   files
 }
 
-// The earliest time that any station gave for it.
-pub fn Frame.time(self) -> Moment { @sightings[0].time }
+// The copy with the earliest time, which stands for the frame in its run and in the preview.
+pub fn Frame.earliest(self) -> Sighting { @sightings[0] }
+
+pub fn Frame.time(self) -> Moment { @earliest().time }
 
 // The frames' positions in order of time. A tie keeps `group`'s order, which is by counter.
 pub fn in_order_of_time(all: [Frame]) -> List<Size> {

@@ -74,7 +74,7 @@ pub data Piece { members: Members = [], starts: Members = [] }
 pub fn unwrap(satellite: Satellite, all: [Frame], strands: Strands) -> List<Piece> {
   var pieces = List<Piece>(), live = Tips(satellite), homes = Homes(strands)
   for frame in frames.in_order_of_time(all) {
-    sighting = all[frame].sightings[0]
+    sighting = all[frame].earliest()
     var member = Numbered { number: sighting.counter, frame }, run = pieces.size
     home = homes.link(member)
     if home is some(link) { member.number += link.shift }

@@ -28,7 +28,7 @@ fn disputes_in(survey: Survey) -> List<Dispute> {
   for frame in survey.frames {
     kind = frame.disagreement(survey.satellite.tolerance) else continue
     files = frame.holders()
-    first = frame.sightings[0]
+    first = frame.earliest()
     edit dispute = disputes.get_or_insert((files, kind), Dispute { files, kind, frames: 0, first })
     dispute.frames += 1
     if first.time < dispute.first.time { dispute.first = first }

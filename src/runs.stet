@@ -38,16 +38,16 @@ fn Order.last(self, piece: [Numbered], all: [Frame]) -> Numbered {
 data Joiner { order: Order, lasts: List<Numbered> = [], endings: Endings }
 
 fn Joiner.new(order: Order, satellite: Satellite, all: [Frame], pieces: [Piece]) -> Joiner {
-  possible = pieces.map(piece => all[order.last(piece.members, all).frame].sightings[0])
+  possible = pieces.map(piece => all[order.last(piece.members, all).frame].earliest())
   Joiner { order, endings: Endings(satellite, possible) }
 }
 
 fn Joiner.link(self, all: [Frame], spanned: Spans, piece: [Numbered], barred: [Size]) -> Link? {
   first = @order.first(piece, all)
-  to = all[first.frame].sightings[0]
+  to = all[first.frame].earliest()
   run = try @endings.run_before(to, barred)
   last = @lasts[run]
-  from = all[last.frame].sightings[0]
+  from = all[last.frame].earliest()
 
   // Any other run's silence includes this one, so no download could span that either.
   if not spanned.reach_both(from.time, to.time) { return none }
@@ -130,7 +130,7 @@ fn cut_at_false_gaps(
   for at in 1..members.size {
     missing = members[at].number - members[at - 1].number - 1
     if missing <= 0 { continue }
-    (from, to) = (all[members[at - 1].frame].sightings[0], all[members[at].frame].sightings[0])
+    (from, to) = (all[members[at - 1].frame].earliest(), all[members[at].frame].earliest())
     if from.file != to.file and strands.has_end_before(satellite, to, missing) { cuts.push(at) }
   }
 
@@ -167,8 +167,8 @@ fn summarize(satellite: Satellite, all: [Frame], members: [Numbered]) -> Run {
   first = members[0]
   last = members[members.size - 1]
   Run {
-    first: all[first.frame].sightings[0],
-    last: all[last.frame].sightings[0],
+    first: all[first.frame].earliest(),
+    last: all[last.frame].earliest(),
     wraps: last.number.floor_div(wraps_at) - first.number.floor_div(wraps_at),
     frames: members.size,
     gaps,

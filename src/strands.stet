@@ -145,7 +145,7 @@ const twin_reach = 3
 
 // They may be one frame by two clocks, at times too far apart for copies.
 fn are_twins(satellite: Satellite, earlier: Frame, later: Frame) -> Bool {
-  earlier.sightings[0].counter == later.sightings[0].counter
+  earlier.earliest().counter == later.earliest().counter
     and later.time() - earlier.time() <= satellite.tolerance * twin_reach
 }
 

@@ -131,8 +131,8 @@ fn Sorter.make_current(edit self, run: Size) {
 }
 
 fn Sorter.add(edit self, turn: Size) {
-  copies = @all[@in_order[turn]].sightings
-  frame = copies[0]
+  copies = @all[@in_order[turn]]
+  frame = copies.earliest()
   taker = if @choose(frame) is some(choice) {
     @make_current(choice.run)
     edit run = @runs[choice.run]
@@ -146,7 +146,7 @@ fn Sorter.add(edit self, turn: Size) {
     @runs.size - 1
   }
 
-  for each in copies {
+  for each in copies.sightings {
     @witnesses.get_or_insert(each.file, Witness {}).add(taker, turn)
   }
 }
