@@ -1,5 +1,5 @@
 // Unwraps a repeating counter, using the rough times to tell how many laps it has made.
-import ./frames { Sighting }
+import ./frames { Sighting, Stamp }
 import ./satellites { Satellite, nanoseconds }
 
 pub data Step {
@@ -9,11 +9,11 @@ pub data Step {
   slip: i128,
 }
 
-pub spec fn frames_after(satellite: Satellite, from: Sighting, to: Sighting, laps: Int) -> Int {
+pub spec fn frames_after(satellite: Satellite, from: Stamp, to: Stamp, laps: Int) -> Int {
   to.counter - from.counter + laps * satellite.wraps_at
 }
 
-pub spec fn slip_after(satellite: Satellite, from: Sighting, to: Sighting, frames: Int) -> Int {
+pub spec fn slip_after(satellite: Satellite, from: Stamp, to: Stamp, frames: Int) -> Int {
   ((to.time.micros() - from.time.micros()) * 1000 - frames * satellite.frame_interval).abs()
 }
 
@@ -22,12 +22,12 @@ pub type Laps = Int where -(1 << 56) <= it <= 1 << 56
 
 // The two frames could be from one run, with the counter wrapping this many times between them.
 pub spec fn are_in_step(satellite: Satellite, from: Sighting, to: Sighting, laps: Laps) -> Bool {
-  slip_after(satellite, from, to, frames_after(satellite, from, to, laps))
-    <= satellite.tolerance.micros() * 1000
+  sent = frames_after(satellite, from.stamp(), to.stamp(), laps)
+  slip_after(satellite, from.stamp(), to.stamp(), sent) <= satellite.tolerance.micros() * 1000
 }
 
 // Returns the step that best fits both counters and both times, if there was no restart between.
-pub fn step(satellite: Satellite, from: Sighting, to: Sighting) -> Step {
+pub fn step(satellite: Satellite, from: Stamp, to: Stamp) -> Step {
   claim (from.counter + result.frames - to.counter) % satellite.wraps_at == 0
   claim result.slip == slip_after(satellite, from, to, result.frames)
   claim every laps: Int {
@@ -51,14 +51,14 @@ pub fn Step.is_on_time(self, satellite: Satellite) -> Bool {
 }
 
 // When the frame's counter was last 0, in nanoseconds modulo a lap.
-pub fn phase(satellite: Satellite, sighting: Sighting) -> i128 {
-  since_zero = i128(sighting.counter) * satellite.frame_interval
-  (nanoseconds(sighting.time - Moment.epoch()) - since_zero).floor_mod(satellite.lap_time())
+pub fn phase(satellite: Satellite, stamp: Stamp) -> i128 {
+  since_zero = i128(stamp.counter) * satellite.frame_interval
+  (nanoseconds(stamp.time - Moment.epoch()) - since_zero).floor_mod(satellite.lap_time())
 }
 
 // Two frames are in step just when their phases are within the tolerance, either way around the
 // lap.
-pub proof fn phases_show_step(satellite: Satellite, from: Sighting, to: Sighting) {
+pub proof fn phases_show_step(satellite: Satellite, from: Stamp, to: Stamp) {
   spec apart = (phase(satellite, to) - phase(satellite, from)).abs()
   claim step(satellite, from, to).slip == min(apart, satellite.lap_time() - apart)
 
@@ -115,7 +115,7 @@ pub fn follows(satellite: Satellite, from: Sighting, to: Sighting) -> Bool {
 // A satellite that kept to its interval and tolerance could have sent `to` after `from`, with the
 // counter wrapping this many times between them.
 pub spec fn counts_on(satellite: Satellite, from: Sighting, to: Sighting, laps: Laps) -> Bool {
-  sent = frames_after(satellite, from, to, laps)
+  sent = frames_after(satellite, from.stamp(), to.stamp(), laps)
   sent > 0 and has_time_for(satellite, from, to, sent)
 }
 

@@ -1,7 +1,7 @@
 // Finds the run that a frame could continue. Garbled counters can make a run of every frame, so
 // trying each run would take quadratic time.
 import ./counter
-import ./frames { Sighting }
+import ./frames { Stamp }
 import ./satellites { Satellite, nanoseconds }
 
 data Ending { run: Size, time: Moment }
@@ -27,10 +27,10 @@ fn better(a: Ending?, b: Ending?) -> Ending? {
 }
 
 // It starts with no runs. They can only end at one of these frames.
-pub fn Endings.new(satellite: Satellite, possible: [Sighting]) -> Endings {
+pub fn Endings.new(satellite: Satellite, possible: [Stamp]) -> Endings {
   var by_phase = List.filled_by(possible.size, at => (counter.phase(satellite, possible[at]), at))
   by_phase.sort()
-  var candidates = possible.map(sighting => Candidate { slot: 0, time: sighting.time })
+  var candidates = possible.map(stamp => Candidate { slot: 0, time: stamp.time })
   for slot, (_, at) in by_phase { candidates[at].slot = slot }
   Endings {
     satellite,
@@ -86,7 +86,7 @@ fn Endings.best_near(self, phase: i128, before: Moment, barred: [Size]) -> Endin
 
 // The best of the runs whose last frame is earlier than this one, and in step with it, apart
 // from any that are barred.
-pub fn Endings.run_before(self, next: Sighting, barred: [Size] = []) -> Size? {
+pub fn Endings.run_before(self, next: Stamp, barred: [Size] = []) -> Size? {
   phase = counter.phase(@satellite, next)
   var best: Ending? = none
   for laps in -1..=1 {

@@ -4,13 +4,15 @@ import ./helpers { aurora, heard }
 test "the run that's found is the one that trying every run finds" (seed: u32) {
   var rng = random.new(seed)
   satellite = Satellite { ..aurora, wraps_at: 16 }
-  possible =
-    List.filled_by(rng.below(40), _ => heard(0, u8(rng.below(16)), rng.below(30) * 500 - 5000))
-  var endings = Endings(satellite, possible), lasts = List<Sighting>()
-  for candidate, sighting in possible {
+  possible = List.filled_by(
+    rng.below(40),
+    _ => heard(0, u8(rng.below(16)), rng.below(30) * 500 - 5000).stamp(),
+  )
+  var endings = Endings(satellite, possible), lasts = List<Stamp>()
+  for candidate, stamp in possible {
     run = rng.below(lasts.size + 1)
     endings.set(run, candidate)
-    if run == lasts.size { lasts.push(sighting) } else { lasts[run] = sighting }
+    if run == lasts.size { lasts.push(stamp) } else { lasts[run] = stamp }
 
     for next in possible {
       barred: List<Size> = List.filled_by(rng.below(3), _ => rng.below(lasts.size))

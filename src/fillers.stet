@@ -4,8 +4,9 @@ import ./counter
 import ./frames { Frame }
 import ./pieces { Members, Numbered }
 import ./satellites { Satellite }
-import ./strands { Download, Heard }
+import ./strands
 import ./ties { Position, Ties }
+import ./tracks { Heard, Track }
 
 // The lowest and highest numbers of some frames.
 data Extent { lowest: i128, highest: i128 }
@@ -27,11 +28,11 @@ fn Layout.run_of(self, heard: Heard) -> Size { @places[heard.frame].strand }
 
 // The filler's frames, as the other download's run would number them. Returns none if the two can't
 // be one station's, since they're out of step or have one frame at different times.
-fn Layout.renumber(self, gapped: Download, filler: Download) -> Members? {
+fn Layout.renumber(self, gapped: Track, filler: Track) -> Members? {
   var members = List<Numbered>()
   for heard in filler.frames {
-    near = gapped.frames[min(gapped.count_before(heard.time), gapped.frames.size - 1)]
-    step = counter.step(@satellite, gapped.sighting(near), filler.sighting(heard))
+    near = gapped.frame_near(heard.stamp.time)
+    step = counter.step(@satellite, near.stamp, heard.stamp)
     if not step.is_on_time(@satellite) or @run_of(near) != @run_of(gapped.frames[0]) { return none }
     twins = strands.twins(@satellite, @all, heard.frame)
     if twins.any(twin => @all[twin].holders().has(gapped.file)) { return none }
@@ -43,7 +44,7 @@ fn Layout.renumber(self, gapped: Download, filler: Download) -> Members? {
 
 // One of the filler's frames that the other download's run would call missing, though every station
 // may have it.
-fn Layout.missed_frame(self, gapped: Download, filler: Download) -> Numbered? {
+fn Layout.missed_frame(self, gapped: Track, filler: Track) -> Numbered? {
   members = try @renumber(gapped, filler)
   own = Extent.of(gapped.frames, heard => @places[heard.frame].number)
   other = Extent.of(members, member => member.number)
@@ -63,7 +64,7 @@ fn Layout.missed_frame(self, gapped: Download, filler: Download) -> Numbered? {
 pub fn merge(
   satellite: Satellite,
   all: [Frame],
-  downloads: [Download],
+  downloads: [Track],
   take runs: List<Members>,
 ) -> List<Members> {
   var ties = Ties(), places = List.filled(all.size, Position { strand: 0, number: 0 })

@@ -6,6 +6,16 @@ pub type Digest = [u8; 32]
 // One download's good copy of a frame. `file` is a position in the list of downloads.
 pub data Sighting { file: Size, counter: Counter, time: Moment, digest: Digest }
 
+// A copy's counter and time, which are all that a step from one frame to another depends on.
+pub data Stamp { counter: Counter, time: Moment }
+
+pub fn Sighting.stamp(self) -> Stamp {
+  // Spec functions call this too, so other claims wouldn't notice a slip in it.
+  claim result.counter == @counter and result.time == @time
+
+  Stamp { counter: @counter, time: @time }
+}
+
 // All that was received intact from one satellite, a download at a time and in its index's order.
 pub data Reception { satellite: Satellite, sightings: List<Sighting> = [] }
 
@@ -130,6 +140,7 @@ pub fn Frame.holders(self) -> List<Size> {
 // The copy with the earliest time, which stands for the frame in its run and in the preview.
 pub fn Frame.earliest(self) -> Sighting { @sightings[0] }
 
+pub fn Frame.stamp(self) -> Stamp { @earliest().stamp() }
 pub fn Frame.time(self) -> Moment { @earliest().time }
 
 // The frames' positions in order of time. A tie keeps `group`'s order, which is by counter.

@@ -19,7 +19,7 @@ pub fn when_varying(satellite: Satellite, from: Sighting, to: Sighting) -> Gap? 
   // Whatever was really sent, no missed frame goes unreported, and the count is never too high.
   // It's exact unless it says otherwise.
   claim every laps: counter.Laps {
-    missed = counter.frames_after(satellite, from, to, laps) - 1
+    missed = counter.frames_after(satellite, from.stamp(), to.stamp(), laps) - 1
     if counter.counts_on(satellite, from, to, laps) {
       match result {
         none => missed == 0

@@ -1,6 +1,6 @@
 // Puts a steady satellite's strands together into the pieces that its runs are joined from.
 import ./counter
-import ./frames { Frame, Sighting }
+import ./frames { Frame, Stamp }
 import ./satellites { Satellite }
 import ./strands { Strands }
 import ./tips { Tip, Tips }
@@ -56,10 +56,10 @@ pub fn Homes.rival_runs(self, frame: Size) -> List<Size> {
 
 // The run that a strand's first frame goes to: the nearest by the counter, then the one that it's
 // most in step with, and then the one that began last.
-fn nearest_run(satellite: Satellite, live: Tips, next: Sighting, barred: [Size]) -> Size? {
+fn nearest_run(satellite: Satellite, live: Tips, next: Stamp, barred: [Size]) -> Size? {
   var best: (i128, i128, Int)? = none
   live.each_in_step(next, tip => {
-    step = counter.step(satellite, tip.sighting, next)
+    step = counter.step(satellite, tip.stamp, next)
     rank = (-step.frames.abs(), -step.slip, Int(tip.run))
     if not barred.has(tip.run) and rank >= (best else rank) { best = rank }
   })
@@ -74,16 +74,16 @@ pub data Piece { members: Members = [], starts: Members = [] }
 pub fn unwrap(satellite: Satellite, all: [Frame], strands: Strands) -> List<Piece> {
   var pieces = List<Piece>(), live = Tips(satellite), homes = Homes(strands)
   for frame in frames.in_order_of_time(all) {
-    sighting = all[frame].earliest()
-    var member = Numbered { number: sighting.counter, frame }, run = pieces.size
+    stamp = all[frame].stamp()
+    var member = Numbered { number: stamp.counter, frame }, run = pieces.size
     home = homes.link(member)
     if home is some(link) { member.number += link.shift }
-    wanted = home?.run else nearest_run(satellite, live, sighting, homes.rival_runs(frame))
+    wanted = home?.run else nearest_run(satellite, live, stamp, homes.rival_runs(frame))
     if wanted is some(piece) and live.get(piece) is some(tip) {
       run = piece
 
       // It's measured from the latest frame if it can be, so that a slow drift doesn't add up.
-      step = counter.step(satellite, tip.sighting, sighting)
+      step = counter.step(satellite, tip.stamp, stamp)
       if step.is_on_time(satellite) { member.number = tip.number + step.frames }
     } else {
       pieces.push(Piece {})
@@ -92,7 +92,7 @@ pub fn unwrap(satellite: Satellite, all: [Frame], strands: Strands) -> List<Piec
     if home?.run != run { pieces[run].starts.push(member) }
     pieces[run].members.push(member)
     homes.add(run, member)
-    live.set(Tip { run, number: member.number, sighting })
+    live.set(Tip { run, number: member.number, stamp })
   }
 
   pieces

@@ -17,7 +17,7 @@ pub data Unclear { from: Moment, to: Moment, files: List<Size> = [] }
 
 // The counter advances in step with the times, or no faster than that if the pace varies.
 spec fn look_ordinary(satellite: Satellite, first: Sighting, second: Sighting) -> Bool {
-  step = counter.step(satellite, first, second)
+  step = counter.step(satellite, first.stamp(), second.stamp())
   match satellite.pace {
     :steady => step.frames > 0 and step.slip <= satellite.tolerance.micros() * 1000
     :varying => counter.follows(satellite, first, second)
@@ -28,7 +28,7 @@ spec fn look_ordinary(satellite: Satellite, first: Sighting, second: Sighting) -
 spec fn is_small_jump(satellite: Satellite, first: Sighting, second: Sighting) -> Bool {
   margin = 3 * satellite.tolerance.micros() * 1000
   match satellite.pace {
-    :steady => counter.step(satellite, first, second).slip <= margin
+    :steady => counter.step(satellite, first.stamp(), second.stamp()).slip <= margin
     :varying => {
       back = (first.counter - second.counter).floor_mod(satellite.wraps_at)
       apart = (second.time.micros() - first.time.micros()).abs() * 1000
@@ -117,7 +117,7 @@ fn is_unclear(satellite: Satellite, first: Sighting, second: Sighting) -> Bool {
   margin = reach * nanoseconds(satellite.tolerance)
   match satellite.pace {
     :steady => {
-      step = counter.step(satellite, first, second)
+      step = counter.step(satellite, first.stamp(), second.stamp())
       is_ordinary = step.frames > 0 and step.is_on_time(satellite)
       not is_ordinary and step.slip <= margin
     }
@@ -303,7 +303,7 @@ spec fn are_in_one_run(
   to: Sighting,
   laps: counter.Laps,
 ) -> Bool {
-  sent = counter.frames_after(satellite, from, to, laps)
+  sent = counter.frames_after(satellite, from.stamp(), to.stamp(), laps)
   match satellite.pace {
     :steady => counter.are_in_step(satellite, from, to, laps)
     :varying => sent >= 0 and counter.has_time_for(satellite, from, to, sent)
@@ -343,10 +343,12 @@ pub proof fn lookalikes_are_in_doubt(
       and is_near_unclear_restart(later.time, reception))
 
   // From one row to the other by way of the two frames, each of three steps slips by a tolerance.
-  spec across = counter.frames_after(satellite, first, second, -earlier_laps - later_laps)
+  spec across =
+    counter.frames_after(satellite, first.stamp(), second.stamp(), -earlier_laps - later_laps)
   match satellite.pace {
     :steady => {
-      prove counter.slip_after(satellite, first, second, across) <= 3 * tolerance * 1000
+      prove counter.slip_after(satellite, first.stamp(), second.stamp(), across)
+        <= 3 * tolerance * 1000
     }
     :varying => {
       // The counter went back by just what the two runs counted between the rows and the frames.

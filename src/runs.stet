@@ -9,6 +9,7 @@ import ./pieces { Homes, Link, Members, Numbered, Piece, unwrap }
 import ./satellites { Satellite }
 import ./spans { Spans }
 import ./strands { Strands }
+import ./tracks
 import ./varying
 
 pub data Run { first: Sighting, last: Sighting, wraps: i128, frames: Size, gaps: List<Gap> }
@@ -38,16 +39,16 @@ fn Order.last(self, piece: [Numbered], all: [Frame]) -> Numbered {
 data Joiner { order: Order, lasts: List<Numbered> = [], endings: Endings }
 
 fn Joiner.new(order: Order, satellite: Satellite, all: [Frame], pieces: [Piece]) -> Joiner {
-  possible = pieces.map(piece => all[order.last(piece.members, all).frame].earliest())
+  possible = pieces.map(piece => all[order.last(piece.members, all).frame].stamp())
   Joiner { order, endings: Endings(satellite, possible) }
 }
 
 fn Joiner.link(self, all: [Frame], spanned: Spans, piece: [Numbered], barred: [Size]) -> Link? {
   first = @order.first(piece, all)
-  to = all[first.frame].earliest()
+  to = all[first.frame].stamp()
   run = try @endings.run_before(to, barred)
   last = @lasts[run]
-  from = all[last.frame].earliest()
+  from = all[last.frame].stamp()
 
   // Any other run's silence includes this one, so no download could span that either.
   if not spanned.reach_both(from.time, to.time) { return none }
@@ -131,7 +132,9 @@ fn cut_at_false_gaps(
     missing = members[at].number - members[at - 1].number - 1
     if missing <= 0 { continue }
     (from, to) = (all[members[at - 1].frame].earliest(), all[members[at].frame].earliest())
-    if from.file != to.file and strands.has_end_before(satellite, to, missing) { cuts.push(at) }
+    if from.file != to.file and strands.has_end_before(satellite, to.stamp(), missing) {
+      cuts.push(at)
+    }
   }
 
   if cuts.is_empty() { return [members] }
@@ -197,9 +200,10 @@ pub fn find(satellite: Satellite, all: [Frame]) -> List<Run> {
     return varying.line_up(satellite, all).map(run => summarize_varying(satellite, run))
   }
 
-  strands = Strands(satellite, all)
+  by_download = tracks.of_each_download(all)
+  strands = Strands(satellite, all, by_download)
   joined = join(satellite, all, strands, unwrap(satellite, all, strands))
-  merged = fillers.merge(satellite, all, strands.downloads, joined)
+  merged = fillers.merge(satellite, all, by_download, joined)
   var runs = List<((i128, Size), Run)>()
   for members in take merged {
     for part in cut_at_false_gaps(satellite, all, strands, members) {

@@ -58,7 +58,7 @@ fn model_link(
     for run, members in ordered[..runs.size] {
       last = members[members.size - 1]
       from = all[last.frame].sightings[0]
-      step = counter.step(satellite, from, to)
+      step = counter.step(satellite, from.stamp(), to.stamp())
       if is_barred[run] or to.time <= from.time or not step.is_on_time(satellite) { continue }
       before = all.filter(frame => frame.time() <= from.time).flat_map(frame => frame.holders())
       after = all.filter(frame => frame.time() >= to.time).flat_map(frame => frame.holders())
@@ -91,7 +91,7 @@ test "runs are joined as the slow model joins them" (seed: u32) {
 
   all = frames.group(sightings, satellite.tolerance)
   var runs = List<List<Numbered>>()
-  strands = Strands(satellite, all)
+  strands = Strands(satellite, all, tracks.of_each_download(all))
   for piece in unwrap(satellite, all, strands).map(each => each.members) {
     match model_link(satellite, all, strands, runs, piece) {
       none => runs.push(piece)

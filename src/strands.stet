@@ -4,10 +4,11 @@
 // download's own times. A *strand* is streaks that have frames in common.
 import ./counter
 import ./endings { Endings }
-import ./frames { Frame, Sighting }
-import ./satellites { Counter, Satellite, nanoseconds }
+import ./frames { Frame, Stamp }
+import ./satellites { Satellite, nanoseconds }
 import ./ties { Position, Ties }
 import ./tips
+import ./tracks { Heard, Track }
 
 pub data Strand {
   // Those that have one of its frames by another clock.
@@ -21,36 +22,16 @@ pub data Strands {
   all: List<Strand>,
   // One for each frame.
   positions: List<Position>,
-  // These are in the order that they began.
-  downloads: List<Download>,
   // Each download's last frame by the counter, in order of their own times.
-  download_ends: List<Sighting>,
+  download_ends: List<Stamp>,
 }
 
-// One download's copy of a frame, and that frame's position in the list of frames.
-// Every copy has one, so it leaves out what a step doesn't need.
-pub data Heard { frame: Size, counter: Counter, time: Moment }
-
-// It has at least one frame, and they're in order of its own times.
-pub data Download { file: Size, frames: List<Heard> }
-
-pub fn Download.start(self) -> Moment { @frames[0].time }
-pub fn Download.end(self) -> Moment { @frames[@frames.size - 1].time }
-
-pub fn Download.count_before(self, time: Moment) -> Size {
-  @frames.partition_point(each => each.time < time)
-}
-
-pub fn Download.sighting(self, heard: Heard) -> Sighting {
-  Sighting { file: @file, counter: heard.counter, time: heard.time, digest: [0; 32] }
-}
-
-data Mark { position: Position, sighting: Sighting }
+data Mark { position: Position, stamp: Stamp }
 data Streak { first: Mark, latest: Mark }
 
 // Where the next frame comes, if it's in step with this one.
-fn Mark.position_of(self, satellite: Satellite, next: Sighting) -> Position? {
-  step = counter.step(satellite, @sighting, next)
+fn Mark.position_of(self, satellite: Satellite, next: Stamp) -> Position? {
+  step = counter.step(satellite, @stamp, next)
   if not step.is_on_time(satellite) { return none }
   Position { ..@position, number: @position.number + step.frames }
 }
@@ -63,46 +44,42 @@ data Finder {
   positions: List<Position?>,
   // A streak's first frame, and where it would come in the streak that it goes on from.
   resumptions: List<(Position, Position)> = [],
-  download_ends: List<Sighting> = [],
+  download_ends: List<Stamp> = [],
 }
 
-fn Finder.add_streaks(edit self, download: Download) -> List<Streak> {
+fn Finder.add_streaks(edit self, track: Track) -> List<Streak> {
   var streaks = List<Streak>(), end: Mark? = none
-  for heard in download.frames {
-    sighting = download.sighting(heard)
+  for Heard { frame, stamp } in track.frames {
     if edit streaks.last() is some(streak)
-        and streak.latest.position_of(@satellite, sighting) is some(position) {
-      streak.latest = Mark { position, sighting }
+        and streak.latest.position_of(@satellite, stamp) is some(position) {
+      streak.latest = Mark { position, stamp }
     } else {
-      position = Position { strand: @ties.add_strand(), number: sighting.counter }
-      streaks.push(Streak {
-        first: Mark { position, sighting },
-        latest: Mark { position, sighting },
-      })
+      position = Position { strand: @ties.add_strand(), number: stamp.counter }
+      streaks.push(Streak { first: Mark { position, stamp }, latest: Mark { position, stamp } })
 
       end = none
     }
 
     mark = streaks[streaks.size - 1].latest
     if mark.position.number >= (end else mark).position.number { end = mark }
-    match @positions[heard.frame] {
-      none => @positions[heard.frame] = mark.position
+    match @positions[frame] {
+      none => @positions[frame] = mark.position
       some(known) => @ties.tie(known, mark.position)
     }
   }
 
-  if end is some(last) { @download_ends.push(last.sighting) }
+  if end is some(last) { @download_ends.push(last.stamp) }
   streaks
 }
 
 // Finds which of one download's streaks go on from which. Those that strays only interrupt for a
 // moment are one strand, but two lone frames may well be strays that happen to fit.
 fn Finder.connect(edit self, streaks: [Streak]) {
-  var endings = Endings(@satellite, streaks.map(streak => streak.latest.sighting))
+  var endings = Endings(@satellite, streaks.map(streak => streak.latest.stamp))
   var lasts = List<Size>()
   for at, streak in streaks {
-    Mark { position, sighting } = streak.first
-    run = endings.run_before(sighting) else lasts.size
+    Mark { position, stamp } = streak.first
+    run = endings.run_before(stamp) else lasts.size
     endings.set(run, candidate: at)
     if run == lasts.size {
       lasts.push(at)
@@ -110,8 +87,8 @@ fn Finder.connect(edit self, streaks: [Streak]) {
     }
 
     previous = streaks[replace(edit lasts[run], at)]
-    resumed = previous.latest.position_of(@satellite, sighting) else panic("they're in step")
-    if tips.is_long_silence(@satellite, sighting.time - previous.latest.sighting.time)
+    resumed = previous.latest.position_of(@satellite, stamp) else panic("they're in step")
+    if tips.is_long_silence(@satellite, stamp.time - previous.latest.stamp.time)
         or (previous.is_lone() and streak.is_lone()) {
       @resumptions.push((position, resumed))
     } else {
@@ -120,32 +97,13 @@ fn Finder.connect(edit self, streaks: [Streak]) {
   }
 }
 
-fn by_download(all: [Frame]) -> List<Download> {
-  var by_file = Map<Size, List<Heard>>()
-  for frame, copies in all {
-    for sighting in copies.sightings {
-      heard = Heard { frame, counter: sighting.counter, time: sighting.time }
-      by_file.get_or_insert(sighting.file, []).push(heard)
-    }
-  }
-
-  var downloads = List<Download>()
-  for file, edit heard in by_file {
-    heard.sort_by_int(each => each.time.micros())
-    downloads.push(Download { file, frames: replace(edit heard, []) })
-  }
-
-  downloads.sort_by(download => download.start())
-  downloads
-}
-
 // If any two of their frames are in step, two stations' times for one frame are at most this many
 // tolerances apart: one for that step, and one for each station's rough times.
 const twin_reach = 3
 
 // They may be one frame by two clocks, at times too far apart for copies.
 fn are_twins(satellite: Satellite, earlier: Frame, later: Frame) -> Bool {
-  earlier.earliest().counter == later.earliest().counter
+  earlier.stamp().counter == later.stamp().counter
     and later.time() - earlier.time() <= satellite.tolerance * twin_reach
 }
 
@@ -182,10 +140,9 @@ fn find_rivals(satellite: Satellite, all: [Frame], positions: [Position]) -> Set
   pairs
 }
 
-pub fn Strands.new(satellite: Satellite, all: [Frame]) -> Strands {
+pub fn Strands.new(satellite: Satellite, all: [Frame], tracks: [Track]) -> Strands {
   var finder = Finder { satellite, ties: Ties(), positions: List.filled(all.size, none) }
-  downloads = by_download(all)
-  for download in downloads { finder.connect(finder.add_streaks(download)) }
+  for track in tracks { finder.connect(finder.add_streaks(track)) }
 
   positions =
     finder.positions.map(found => finder.ties.resolve(found else panic("a frame has a copy")))
@@ -204,13 +161,12 @@ pub fn Strands.new(satellite: Satellite, all: [Frame]) -> Strands {
   Strands {
     all: strands,
     positions,
-    downloads,
     download_ends: finder.download_ends.sorted_by(end => end.time),
   }
 }
 
 // Whether some download ends in step with this frame, and from 1 to `frames` before it.
-pub fn Strands.has_end_before(self, satellite: Satellite, next: Sighting, frames: i128) -> Bool {
+pub fn Strands.has_end_before(self, satellite: Satellite, next: Stamp, frames: i128) -> Bool {
   longest = frames * satellite.frame_interval + nanoseconds(satellite.tolerance)
   from = @download_ends.partition_point(end => nanoseconds(next.time - end.time) > longest)
   to = @download_ends.partition_point(end => end.time - next.time <= satellite.tolerance)

@@ -1,11 +1,11 @@
 // The runs of a steady satellite that may still go on, as its frames are taken in order of time.
 import sorted
 import ./counter
-import ./frames { Sighting }
+import ./frames { Stamp }
 import ./satellites { Satellite, nanoseconds }
 
 // A run's latest frame, and that frame's unwrapped counter.
-pub data Tip { run: Size, number: i128, sighting: Sighting }
+pub data Tip { run: Size, number: i128, stamp: Stamp }
 
 // A run is over once it has been silent for this long while another is heard. Otherwise a later
 // restart could happen to fit it.
@@ -31,13 +31,13 @@ pub fn Tips.new(satellite: Satellite) -> Tips {
 
 fn Tips.start_waiting(edit self, tip: Tip) {
   @waiting[tip.run] = tip
-  _ = @by_phase.add((counter.phase(@satellite, tip.sighting), tip.run))
-  @by_time.push_back((tip.sighting.time, tip.run))
+  _ = @by_phase.add((counter.phase(@satellite, tip.stamp), tip.run))
+  @by_time.push_back((tip.stamp.time, tip.run))
 }
 
 fn Tips.stop_waiting(edit self, run: Size) {
   tip = @waiting.swap_remove(run) else return
-  _ = @by_phase.remove((counter.phase(@satellite, tip.sighting), run))
+  _ = @by_phase.remove((counter.phase(@satellite, tip.stamp), run))
 }
 
 // Gives the next frame to a run, which may be new, and drops the runs that are then over.
@@ -48,8 +48,8 @@ pub fn Tips.set(edit self, tip: Tip) {
   }
 
   while @by_time.first() is some((since, run))
-      and is_long_silence(@satellite, tip.sighting.time - since) {
-    if @waiting.get(run)?.sighting.time == since { @stop_waiting(run) }
+      and is_long_silence(@satellite, tip.stamp.time - since) {
+    if @waiting.get(run)?.stamp.time == since { @stop_waiting(run) }
     _ = @by_time.pop_front()
   }
 }
@@ -61,8 +61,8 @@ pub fn Tips.get(self, run: Size) -> Tip? {
 }
 
 // Visits the tips that this frame is in step with.
-pub fn Tips.each_in_step(self, next: Sighting, visit: fn(Tip)) {
-  if @current is some(tip) and counter.step(@satellite, tip.sighting, next).is_on_time(@satellite) {
+pub fn Tips.each_in_step(self, next: Stamp, visit: fn(Tip)) {
+  if @current is some(tip) and counter.step(@satellite, tip.stamp, next).is_on_time(@satellite) {
     visit(tip)
   }
 

@@ -7,15 +7,15 @@ test "the tips that are found are those that trying every run finds" (seed: u32)
   var tips = Tips(satellite), live = List<Tip>(), ms = -5000
   for turn in 0..200 {
     ms += 500 * rng.below([1, 1, 1, 1, 1, 1, 2, 8][rng.below(8)])
-    sighting = heard(0, u8(rng.below(satellite.wraps_at)), ms)
+    stamp = heard(0, u8(rng.below(satellite.wraps_at)), ms).stamp()
     var found = List<Tip>()
-    tips.each_in_step(sighting, tip => found.push(tip))
+    tips.each_in_step(stamp, tip => found.push(tip))
     expect found.sorted_by(tip => tip.number)
-      == live.filter(tip => counter.step(satellite, tip.sighting, sighting).is_on_time(satellite))
+      == live.filter(tip => counter.step(satellite, tip.stamp, stamp).is_on_time(satellite))
 
     run = live.get(rng.below(2 * live.size + 1))?.run else turn
-    latest = Tip { run, number: turn, sighting }
+    latest = Tip { run, number: turn, stamp }
     tips.set(latest)
-    live = live.filter(tip => tip.run != run and sighting.time - tip.sighting.time <= 3s) + [latest]
+    live = live.filter(tip => tip.run != run and stamp.time - tip.stamp.time <= 3s) + [latest]
   }
 }
