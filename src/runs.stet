@@ -1,15 +1,15 @@
 // Lines a satellite's frames up into runs, from one restart to the next, and finds their gaps.
 import ./counter
-import ./endings { Endings }
-import ./fillers
+import ./steady/endings { Endings }
+import ./steady/merging
 import ./frames { Frame, Sighting }
 import ./gaps { Gap }
 import ./lineup { Lineup }
-import ./pieces { Homes, Link, Members, Numbered, Piece, unwrap }
+import ./steady/pieces { Homes, Link, Members, Numbered, Piece, unwrap }
 import ./satellites { Satellite }
 import ./spans { Spans }
-import ./strands { Strands }
-import ./tracks
+import ./steady/strands { Strands }
+import ./steady/tracks
 import ./varying
 
 pub data Run { first: Sighting, last: Sighting, wraps: i128, frames: Size, gaps: List<Gap> }
@@ -203,7 +203,7 @@ pub fn find(satellite: Satellite, all: [Frame]) -> List<Run> {
   by_download = tracks.of_each_download(all)
   strands = Strands(satellite, all, by_download)
   joined = join(satellite, all, strands, unwrap(satellite, all, strands))
-  merged = fillers.merge(satellite, all, by_download, joined)
+  merged = merging.merge(satellite, all, by_download, joined)
   var runs = List<((i128, Size), Run)>()
   for members in take merged {
     for part in cut_at_false_gaps(satellite, all, strands, members) {

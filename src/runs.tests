@@ -1,6 +1,6 @@
 import random
 import ./helpers { aurora, bursty, heard, pass }
-import ./ties { Position }
+import ./steady/ties { Position }
 
 pub fn runs_of(sightings: [Sighting], satellite: Satellite = aurora) -> List<Run> {
   find(satellite, frames.group(sightings, satellite.tolerance))

@@ -1,5 +1,5 @@
 import random
-import ./helpers { aurora, heard }
+import ../helpers { aurora, heard }
 
 test "the tips that are found are those that trying every run finds" (seed: u32) {
   var rng = random.new(seed)

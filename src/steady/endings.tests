@@ -1,5 +1,5 @@
 import random
-import ./helpers { aurora, heard }
+import ../helpers { aurora, heard }
 
 test "the run that's found is the one that trying every run finds" (seed: u32) {
   var rng = random.new(seed)

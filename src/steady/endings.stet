@@ -1,8 +1,8 @@
 // Finds the run that a frame could continue. Garbled counters can make a run of every frame, so
 // trying each run would take quadratic time.
-import ./counter
-import ./frames { Stamp }
-import ./satellites { Satellite, nanoseconds }
+import ../counter
+import ../frames { Stamp }
+import ../satellites { Satellite, nanoseconds }
 
 data Ending { run: Size, time: Moment }
 

@@ -1,9 +1,9 @@
 // Merges two runs if a station may have filled a gap in one with a download that went to the other.
 // That can happen where two clocks are close, and would call frames missing that everyone received.
-import ./counter
-import ./frames { Frame }
+import ../counter
+import ../frames { Frame }
 import ./pieces { Members, Numbered }
-import ./satellites { Satellite }
+import ../satellites { Satellite }
 import ./strands
 import ./ties { Position, Ties }
 import ./tracks { Heard, Track }

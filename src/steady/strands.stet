@@ -2,10 +2,10 @@
 //
 // A *streak* is frames of one download that are each in step with the one before, by that
 // download's own times. A *strand* is streaks that have frames in common.
-import ./counter
+import ../counter
 import ./endings { Endings }
-import ./frames { Frame, Stamp }
-import ./satellites { Satellite, nanoseconds }
+import ../frames { Frame, Stamp }
+import ../satellites { Satellite, nanoseconds }
 import ./ties { Position, Ties }
 import ./tips
 import ./tracks { Heard, Track }

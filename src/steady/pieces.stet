@@ -1,7 +1,7 @@
 // Puts a steady satellite's strands together into the pieces that its runs are joined from.
-import ./counter
-import ./frames { Frame, Stamp }
-import ./satellites { Satellite }
+import ../counter
+import ../frames { Frame, Stamp }
+import ../satellites { Satellite }
 import ./strands { Strands }
 import ./tips { Tip, Tips }
 

@@ -1,8 +1,8 @@
 // The runs of a steady satellite that may still go on, as its frames are taken in order of time.
 import sorted
-import ./counter
-import ./frames { Stamp }
-import ./satellites { Satellite, nanoseconds }
+import ../counter
+import ../frames { Stamp }
+import ../satellites { Satellite, nanoseconds }
 
 // A run's latest frame, and that frame's unwrapped counter.
 pub data Tip { run: Size, number: i128, stamp: Stamp }

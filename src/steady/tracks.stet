@@ -1,5 +1,5 @@
 // A *track* is one download's good frames of a satellite, by that download's own times.
-import ./frames { Frame, Stamp }
+import ../frames { Frame, Stamp }
 
 // A frame's position in the list of frames, and what one download's index says of it.
 pub data Heard { frame: Size, stamp: Stamp }
