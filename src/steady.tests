@@ -5,7 +5,6 @@ import ./gaps { Gap }
 import ./helpers { aurora, heard, pass }
 import ./made_up/right_clocks { Sky }
 import ./runs { outline, runs_of }
-import ./satellites { Satellite }
 
 test "overlapping passes make one run across a wrap" {
   expect outline([]).is_empty()

@@ -164,14 +164,3 @@ pub fn Strands.new(satellite: Satellite, all: [Frame], tracks: [Track]) -> Stran
     download_ends: finder.download_ends.sorted_by(end => end.time),
   }
 }
-
-// Whether some download ends in step with this frame, and from 1 to `frames` before it.
-pub fn Strands.has_end_before(self, satellite: Satellite, next: Stamp, frames: i128) -> Bool {
-  longest = frames * satellite.frame_interval + nanoseconds(satellite.tolerance)
-  from = @download_ends.partition_point(end => nanoseconds(next.time - end.time) > longest)
-  to = @download_ends.partition_point(end => end.time - next.time <= satellite.tolerance)
-  @download_ends[from..to].any(end => {
-    step = counter.step(satellite, end, next)
-    step.is_on_time(satellite) and 1 <= step.frames <= frames
-  })
-}
