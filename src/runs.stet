@@ -5,7 +5,7 @@ import ./gaps { Gap }
 import ./lineup { Lineup }
 import ./satellites { Satellite }
 import ./steady
-import ./steady/pieces { Numbered }
+import ./steady/numbering { Numbered }
 import ./varying
 
 pub data Run { first: Sighting, last: Sighting, wraps: i128, frames: Size, gaps: List<Gap> }

@@ -4,7 +4,8 @@ import ./satellites { Satellite }
 import ./steady/cutting
 import ./steady/joining
 import ./steady/merging
-import ./steady/pieces { Members, Numbered }
+import ./steady/numbering { Members, Numbered }
+import ./steady/pieces
 import ./steady/strands { Strands }
 import ./steady/tracks
 

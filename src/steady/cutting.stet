@@ -3,7 +3,7 @@
 import ../counter
 import ../frames { Frame, Stamp }
 import ../satellites { Satellite, nanoseconds }
-import ./pieces { Members, Numbered }
+import ./numbering { Members, Numbered }
 
 // Whether some download ends in step with this frame, and from 1 to `frames` before it.
 fn has_end_before(satellite: Satellite, download_ends: [Stamp], next: Stamp, frames: i128) -> Bool {

@@ -1,19 +1,19 @@
-// Finds the run that a frame could continue. Garbled counters can make a run of every frame, so
-// trying each run would take quadratic time.
+// Finds the group that a frame could continue. Garbled counters can make a group of every frame, so
+// trying each group would take quadratic time.
 import ../counter
 import ../frames { Stamp }
 import ../satellites { Satellite, nanoseconds }
 
-data Ending { run: Size, time: Moment }
+data Ending { group: Size, time: Moment }
 
-// A frame that may come to be a run's last, and its position in order of phase.
+// A frame that may come to be a group's last, and its position in order of phase.
 data Candidate { slot: Size, time: Moment }
 
 pub type Endings {
   pub readonly satellite: Satellite,
   candidates: List<Candidate>,
   phases: List<i128>,
-  slot_of_run: List<Size> = [],
+  slot_of_group: List<Size> = [],
   // A segment tree, whose second half has a leaf for each slot. Any other node n has the better of
   // nodes 2n and 2n + 1.
   tree: List<Ending?>,
@@ -23,10 +23,10 @@ pub type Endings {
 fn better(a: Ending?, b: Ending?) -> Ending? {
   first = a else return b
   second = b else return a
-  if (first.time, -first.run) >= (second.time, -second.run) { a } else { b }
+  if (first.time, -first.group) >= (second.time, -second.group) { a } else { b }
 }
 
-// It starts with no runs. They can only end at one of these frames.
+// It starts with no groups. They can only end at one of these frames.
 pub fn Endings.new(satellite: Satellite, possible: [Stamp]) -> Endings {
   var by_phase = List.filled_by(possible.size, at => (counter.phase(satellite, possible[at]), at))
   by_phase.sort()
@@ -49,22 +49,22 @@ fn Endings.put(edit self, slot: Size, ending: Ending?) {
   }
 }
 
-// Makes a candidate the last frame of a run, which may be the next new one.
-pub fn Endings.set(edit self, run: Size, candidate: Size) {
+// Makes a candidate the last frame of a group, which may be the next new one.
+pub fn Endings.set(edit self, group: Size, candidate: Size) {
   Candidate { slot, time } = @candidates[candidate]
-  if run == @slot_of_run.size {
-    @slot_of_run.push(slot)
+  if group == @slot_of_group.size {
+    @slot_of_group.push(slot)
   } else {
-    previous = replace(edit @slot_of_run[run], slot)
+    previous = replace(edit @slot_of_group[group], slot)
     @put(previous, none)
   }
 
-  @put(slot, Ending { run, time })
+  @put(slot, Ending { group, time })
 }
 
 fn Endings.best_under(self, node: Int, before: Moment, barred: [Size]) -> Ending? {
   best = try @tree[node]
-  if best.time < before and not barred.has(best.run) { return best }
+  if best.time < before and not barred.has(best.group) { return best }
   if node >= @phases.size { return none }
   better(@best_under(2 * node, before, barred), @best_under(2 * node + 1, before, barred))
 }
@@ -84,14 +84,14 @@ fn Endings.best_near(self, phase: i128, before: Moment, barred: [Size]) -> Endin
   best
 }
 
-// The best of the runs whose last frame is earlier than this one, and in step with it, apart
+// The best of the groups whose last frame is earlier than this one, and in step with it, apart
 // from any that are barred.
-pub fn Endings.run_before(self, next: Stamp, barred: [Size] = []) -> Size? {
+pub fn Endings.group_before(self, next: Stamp, barred: [Size] = []) -> Size? {
   phase = counter.phase(@satellite, next)
   var best: Ending? = none
   for laps in -1..=1 {
     best = better(best, @best_near(phase + laps * @satellite.lap_time(), next.time, barred))
   }
 
-  best?.run
+  best?.group
 }

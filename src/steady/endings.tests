@@ -1,7 +1,7 @@
 import random
 import ../helpers { aurora, heard }
 
-test "the run that's found is the one that trying every run finds" (seed: u32) {
+test "the group that's found is the one that trying every group finds" (seed: u32) {
   var rng = random.new(seed)
   satellite = Satellite { ..aurora, wraps_at: 16 }
   possible = List.filled_by(
@@ -10,9 +10,9 @@ test "the run that's found is the one that trying every run finds" (seed: u32) {
   )
   var endings = Endings(satellite, possible), lasts = List<Stamp>()
   for candidate, stamp in possible {
-    run = rng.below(lasts.size + 1)
-    endings.set(run, candidate)
-    if run == lasts.size { lasts.push(stamp) } else { lasts[run] = stamp }
+    group = rng.below(lasts.size + 1)
+    endings.set(group, candidate)
+    if group == lasts.size { lasts.push(stamp) } else { lasts[group] = stamp }
 
     for next in possible {
       barred: List<Size> = List.filled_by(rng.below(3), _ => rng.below(lasts.size))
@@ -22,7 +22,7 @@ test "the run that's found is the one that trying every run finds" (seed: u32) {
           and counter.step(satellite, lasts[at], next).is_on_time(satellite)
       })
 
-      expect endings.run_before(next, barred)
+      expect endings.group_before(next, barred)
         == fitting.min_by(at => (next.time - lasts[at].time, at))
     }
   }

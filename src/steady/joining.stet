@@ -4,7 +4,9 @@ import ../frames { Frame }
 import ../satellites { Satellite }
 import ../spans { Spans }
 import ./endings { Endings }
-import ./pieces { Homes, Link, Members, Numbered, Piece }
+import ./homes { Homes }
+import ./numbering { Link, Members, Numbered }
+import ./pieces { Piece }
 import ./strands { Strands }
 
 // Which of a run's frames are its first and last. Rough times can make the two orders differ.
@@ -39,14 +41,14 @@ fn Joiner.new(order: Order, satellite: Satellite, all: [Frame], pieces: [Piece])
 fn Joiner.link(self, all: [Frame], spanned: Spans, piece: [Numbered], barred: [Size]) -> Link? {
   first = @order.first(piece, all)
   to = all[first.frame].stamp()
-  run = try @endings.run_before(to, barred)
+  run = try @endings.group_before(to, barred)
   last = @lasts[run]
   from = all[last.frame].stamp()
 
   // Any other run's silence includes this one, so no download could span that either.
   if not spanned.reach_both(from.time, to.time) { return none }
   step = counter.step(@endings.satellite, from, to)
-  Link { run, shift: last.number + step.frames - first.number }
+  Link { group: run, shift: last.number + step.frames - first.number }
 }
 
 // `at` is the piece's position among those that the Joiner was made for.
@@ -78,21 +80,21 @@ pub fn join(
 
     // A strand may be resumed a great many times, so its rivals are only looked at when it's new.
     link = homes.link(members[0]) else {
-      barred = piece.starts.flat_map(start => homes.rival_runs(start.frame))
+      barred = piece.starts.flat_map(start => homes.of_rivals(start.frame))
       by_count.link(all, spanned, members, barred)
         else by_time.link(all, spanned, members, barred)
         else homes.link_to_kin(piece.starts)
-        else Link { run: runs.size, shift: 0 }
+        else Link { group: runs.size, shift: 0 }
     }
 
     for edit member in members {
       member.number += link.shift
-      homes.add(link.run, member)
+      homes.add(link.group, member)
     }
 
-    by_count.add(all, link.run, at, members)
-    by_time.add(all, link.run, at, members)
-    if link.run == runs.size { runs.push(members) } else { runs[link.run].append(members) }
+    by_count.add(all, link.group, at, members)
+    by_time.add(all, link.group, at, members)
+    if link.group == runs.size { runs.push(members) } else { runs[link.group].append(members) }
   }
 
   runs

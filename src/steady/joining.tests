@@ -1,15 +1,15 @@
 import random
 import ../helpers { aurora, heard }
-import ./ties { Position }
+import ./numbering { Position }
 import ./tracks
 
 // The link that gives a frame this position in a strand, if some run has that strand.
 fn model_home(strands: Strands, runs: [Members], member: Numbered, wanted: Position) -> Link? {
   for run, members in runs {
-    last = members.last_where(each => strands.positions[each.frame].strand == wanted.strand)
-      else continue
+    last =
+      members.last_where(each => strands.positions[each.frame].group == wanted.group) else continue
     further = wanted.number - strands.positions[last.frame].number
-    return Link { run, shift: last.number + further - member.number }
+    return Link { group: run, shift: last.number + further - member.number }
   }
 
   none
@@ -26,11 +26,11 @@ fn model_link(
   positions = strands.positions
   if model_home(strands, runs, piece[0], positions[piece[0].frame]) is some(link) { return link }
   is_barred = runs.map(members => {
-    held = members.map(member => positions[member.frame].strand)
+    held = members.map(member => positions[member.frame].group)
     piece.any(member => {
-      strand = strands.all[positions[member.frame].strand]
+      strand = strands.all[positions[member.frame].group]
       strand.rivals.any(rival => held.has(rival))
-        and not strand.kin.any(zero => held.has(zero.strand))
+        and not strand.kin.any(zero => held.has(zero.group))
     })
   })
 
@@ -56,12 +56,12 @@ fn model_link(
       }
     }
 
-    if links.min() is some((_, run, shift)) { return Link { run, shift } }
+    if links.min() is some((_, run, shift)) { return Link { group: run, shift } }
   }
 
   for member in piece {
     position = positions[member.frame]
-    for zero in strands.all[position.strand].kin {
+    for zero in strands.all[position.group].kin {
       wanted = Position { ..zero, number: zero.number + position.number }
       if model_home(strands, runs, member, wanted) is some(link) { return link }
     }
@@ -85,7 +85,7 @@ test "runs are joined as the slow model joins them" (seed: u32) {
     match model_link(satellite, all, strands, runs, piece) {
       none => runs.push(piece)
       some(link) =>
-        runs[link.run] += piece.map(each => Numbered { ..each, number: each.number + link.shift })
+        runs[link.group] += piece.map(each => Numbered { ..each, number: each.number + link.shift })
     }
   }
 

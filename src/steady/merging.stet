@@ -2,11 +2,11 @@
 // That can happen where two clocks are close, and would call frames missing that everyone received.
 import ../counter
 import ../frames { Frame }
-import ./pieces { Members, Numbered }
 import ../satellites { Satellite }
-import ./strands
-import ./ties { Position, Ties }
+import ./numbering { Members, Numbered, Position }
+import ./ties { Ties }
 import ./tracks { Heard, Track }
+import ./twins
 
 // The lowest and highest numbers of some frames.
 data Extent { lowest: i128, highest: i128 }
@@ -21,10 +21,10 @@ fn Extent.of<T>(items: [T], number: fn(T) -> i128) -> Extent {
   extent
 }
 
-// `places` has each frame's run, in place of a strand, and its number there.
+// `places` has each frame's run, and its number there.
 data Layout { satellite: Satellite, all: [Frame], places: List<Position>, extents: List<Extent> }
 
-fn Layout.run_of(self, heard: Heard) -> Size { @places[heard.frame].strand }
+fn Layout.run_of(self, heard: Heard) -> Size { @places[heard.frame].group }
 
 // The filler's frames, as the other download's run would number them. Returns none if the two can't
 // be one station's, since they're out of step or have one frame at different times.
@@ -34,8 +34,8 @@ fn Layout.renumber(self, gapped: Track, filler: Track) -> Members? {
     near = gapped.frame_near(heard.stamp.time)
     step = counter.step(@satellite, near.stamp, heard.stamp)
     if not step.is_on_time(@satellite) or @run_of(near) != @run_of(gapped.frames[0]) { return none }
-    twins = strands.twins(@satellite, @all, heard.frame)
-    if twins.any(twin => @all[twin].holders().has(gapped.file)) { return none }
+    its_twins = twins.of(@satellite, @all, heard.frame)
+    if its_twins.any(twin => @all[twin].holders().has(gapped.file)) { return none }
     members.push(Numbered { number: @places[near.frame].number + step.frames, frame: heard.frame })
   }
 
@@ -52,11 +52,11 @@ fn Layout.missed_frame(self, gapped: Track, filler: Track) -> Numbered? {
 
   run = @run_of(gapped.frames[0])
   try members.first_where(member => {
-    twins = strands.twins(@satellite, @all, member.frame)
-    is_heard_twice = not twins.is_empty() or @all[member.frame].holders().size > 1
+    its_twins = twins.of(@satellite, @all, member.frame)
+    is_heard_twice = not its_twins.is_empty() or @all[member.frame].holders().size > 1
     is_heard_twice
       and @extents[run].lowest < member.number < @extents[run].highest
-      and twins.all(twin => @places[twin].strand != run)
+      and its_twins.all(twin => @places[twin].group != run)
   })
 }
 
@@ -67,26 +67,26 @@ pub fn merge(
   downloads: [Track],
   take runs: List<Members>,
 ) -> List<Members> {
-  var ties = Ties(), places = List.filled(all.size, Position { strand: 0, number: 0 })
+  var ties = Ties(), places = List.filled(all.size, Position { group: 0, number: 0 })
   for members in runs {
-    strand = ties.add_strand()
+    run = ties.add_group()
     for member in members {
-      places[member.frame] = Position { strand, number: member.number }
+      places[member.frame] = Position { group: run, number: member.number }
     }
   }
 
   extents = runs.map(members => Extent.of(members, member => member.number))
   layout = Layout { satellite, all, places, extents }
-  homes = downloads.map(download => layout.run_of(download.frames[0]))
+  first_runs = downloads.map(download => layout.run_of(download.frames[0]))
   for earlier, download in downloads {
     overlapping =
       downloads.partition_point(each => each.start() - download.end() <= satellite.tolerance)
     for later in earlier + 1..overlapping {
-      if homes[earlier] == homes[later] { continue }
+      if first_runs[earlier] == first_runs[later] { continue }
       for (gapped, filler) in [(earlier, later), (later, earlier)] {
         missed = layout.missed_frame(downloads[gapped], downloads[filler]) else continue
         ties.tie(
-          Position { strand: homes[gapped], number: missed.number },
+          Position { group: first_runs[gapped], number: missed.number },
           layout.places[missed.frame],
         )
       }
@@ -94,10 +94,10 @@ pub fn merge(
   }
 
   for run in 0..runs.size {
-    zero = ties.resolve(Position { strand: run, number: 0 })
-    if zero.strand == run { continue }
+    zero = ties.resolve(Position { group: run, number: 0 })
+    if zero.group == run { continue }
     members = replace(edit runs[run], [])
-    runs[zero.strand] += members.map(each => Numbered { ..each, number: zero.number + each.number })
+    runs[zero.group] += members.map(each => Numbered { ..each, number: zero.number + each.number })
   }
 
   runs.retain(members => not members.is_empty())

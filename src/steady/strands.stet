@@ -3,12 +3,14 @@
 // A *streak* is frames of one download that are each in step with the one before, by that
 // download's own times. A *strand* is streaks that have frames in common.
 import ../counter
-import ./endings { Endings }
 import ../frames { Frame, Stamp }
 import ../satellites { Satellite, nanoseconds }
-import ./ties { Position, Ties }
+import ./endings { Endings }
+import ./numbering { Position }
+import ./ties { Ties }
 import ./tips
 import ./tracks { Heard, Track }
+import ./twins { are_twins }
 
 pub data Strand {
   // Those that have one of its frames by another clock.
@@ -20,7 +22,7 @@ pub data Strand {
 
 pub data Strands {
   all: List<Strand>,
-  // One for each frame.
+  // Each frame's strand, and its number there.
   positions: List<Position>,
   // Each download's last frame by the counter, in order of their own times.
   download_ends: List<Stamp>,
@@ -54,9 +56,8 @@ fn Finder.add_streaks(edit self, track: Track) -> List<Streak> {
         and streak.latest.position_of(@satellite, stamp) is some(position) {
       streak.latest = Mark { position, stamp }
     } else {
-      position = Position { strand: @ties.add_strand(), number: stamp.counter }
+      position = Position { group: @ties.add_group(), number: stamp.counter }
       streaks.push(Streak { first: Mark { position, stamp }, latest: Mark { position, stamp } })
-
       end = none
     }
 
@@ -76,17 +77,19 @@ fn Finder.add_streaks(edit self, track: Track) -> List<Streak> {
 // moment are one strand, but two lone frames may well be strays that happen to fit.
 fn Finder.connect(edit self, streaks: [Streak]) {
   var endings = Endings(@satellite, streaks.map(streak => streak.latest.stamp))
+
+  // The last of each chain of streaks that go on from one another.
   var lasts = List<Size>()
   for at, streak in streaks {
     Mark { position, stamp } = streak.first
-    run = endings.run_before(stamp) else lasts.size
-    endings.set(run, candidate: at)
-    if run == lasts.size {
+    chain = endings.group_before(stamp) else lasts.size
+    endings.set(chain, candidate: at)
+    if chain == lasts.size {
       lasts.push(at)
       continue
     }
 
-    previous = streaks[replace(edit lasts[run], at)]
+    previous = streaks[replace(edit lasts[chain], at)]
     resumed = previous.latest.position_of(@satellite, stamp) else panic("they're in step")
     if tips.is_long_silence(@satellite, stamp.time - previous.latest.stamp.time)
         or (previous.is_lone() and streak.is_lone()) {
@@ -97,32 +100,6 @@ fn Finder.connect(edit self, streaks: [Streak]) {
   }
 }
 
-// If any two of their frames are in step, two stations' times for one frame are at most this many
-// tolerances apart: one for that step, and one for each station's rough times.
-const twin_reach = 3
-
-// They may be one frame by two clocks, at times too far apart for copies.
-fn are_twins(satellite: Satellite, earlier: Frame, later: Frame) -> Bool {
-  earlier.stamp().counter == later.stamp().counter
-    and later.time() - earlier.time() <= satellite.tolerance * twin_reach
-}
-
-// The frames are in order of counter and then of time, so twins are side by side.
-pub fn twins(satellite: Satellite, all: [Frame], at: Size) -> List<Size> {
-  var found = List<Size>()
-  for other in reverse 0..at {
-    if not are_twins(satellite, all[other], all[at]) { break }
-    found.push(other)
-  }
-
-  for other in at + 1..all.size {
-    if not are_twins(satellite, all[at], all[other]) { break }
-    found.push(other)
-  }
-
-  found
-}
-
 // The strands that have twins from different downloads.
 fn find_rivals(satellite: Satellite, all: [Frame], positions: [Position]) -> Set<(Size, Size)> {
   var pairs = Set<(Size, Size)>()
@@ -130,7 +107,7 @@ fn find_rivals(satellite: Satellite, all: [Frame], positions: [Position]) -> Set
     for later in at + 1..all.size {
       twin = all[later]
       if not are_twins(satellite, frame, twin) { break }
-      pair = (positions[at].strand, positions[later].strand)
+      pair = (positions[at].group, positions[later].group)
       if pair.0 == pair.1 or pairs.has(pair) { continue }
       holders = frame.holders()
       if not twin.holders().any(file => holders.has(file)) { _ = pairs.add(pair) }
@@ -154,8 +131,8 @@ pub fn Strands.new(satellite: Satellite, all: [Frame], tracks: [Track]) -> Stran
 
   for (first, resumed) in finder.resumptions {
     (here, there) = (finder.ties.resolve(first), finder.ties.resolve(resumed))
-    strands[here.strand].kin.push(Position { ..there, number: there.number - here.number })
-    strands[there.strand].kin.push(Position { ..here, number: here.number - there.number })
+    strands[here.group].kin.push(Position { ..there, number: there.number - here.number })
+    strands[there.group].kin.push(Position { ..here, number: here.number - there.number })
   }
 
   Strands {

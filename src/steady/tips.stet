@@ -1,13 +1,13 @@
-// The runs of a steady satellite that may still go on, as its frames are taken in order of time.
+// The pieces of a steady satellite that may still go on, as its frames are taken in order of time.
 import sorted
 import ../counter
 import ../frames { Stamp }
 import ../satellites { Satellite, nanoseconds }
 
-// A run's latest frame, and that frame's unwrapped counter.
-pub data Tip { run: Size, number: i128, stamp: Stamp }
+// A piece's latest frame, and that frame's unwrapped counter.
+pub data Tip { piece: Size, number: i128, stamp: Stamp }
 
-// A run is over once it has been silent for this long while another is heard. Otherwise a later
+// A piece is over once it has been silent for this long while another is heard. Otherwise a later
 // restart could happen to fit it.
 pub fn is_long_silence(satellite: Satellite, silence: Duration) -> Bool {
   nanoseconds(silence) > satellite.frame_interval + nanoseconds(satellite.tolerance)
@@ -15,13 +15,13 @@ pub fn is_long_silence(satellite: Satellite, silence: Duration) -> Bool {
 
 pub type Tips {
   satellite: Satellite,
-  // That of the run that took the previous frame.
+  // That of the piece that took the previous frame.
   current: Tip? = none,
-  // The others, by their runs.
+  // The others, by their pieces.
   waiting: Map<Size, Tip> = Map(),
   // Garbled counters can make too many of those to try them all.
   by_phase: sorted.SortedSet<(i128, Size)>,
-  // Each time that a run began to wait, oldest first.
+  // Each time that a piece began to wait, oldest first.
   by_time: Deque<(Moment, Size)> = Deque(),
 }
 
@@ -30,34 +30,34 @@ pub fn Tips.new(satellite: Satellite) -> Tips {
 }
 
 fn Tips.start_waiting(edit self, tip: Tip) {
-  @waiting[tip.run] = tip
-  _ = @by_phase.add((counter.phase(@satellite, tip.stamp), tip.run))
-  @by_time.push_back((tip.stamp.time, tip.run))
+  @waiting[tip.piece] = tip
+  _ = @by_phase.add((counter.phase(@satellite, tip.stamp), tip.piece))
+  @by_time.push_back((tip.stamp.time, tip.piece))
 }
 
-fn Tips.stop_waiting(edit self, run: Size) {
-  tip = @waiting.swap_remove(run) else return
-  _ = @by_phase.remove((counter.phase(@satellite, tip.stamp), run))
+fn Tips.stop_waiting(edit self, piece: Size) {
+  tip = @waiting.swap_remove(piece) else return
+  _ = @by_phase.remove((counter.phase(@satellite, tip.stamp), piece))
 }
 
-// Gives the next frame to a run, which may be new, and drops the runs that are then over.
+// Gives the next frame to a piece, which may be new, and drops the pieces that are then over.
 pub fn Tips.set(edit self, tip: Tip) {
-  if replace(edit @current, tip) is some(previous) and previous.run != tip.run {
-    @stop_waiting(tip.run)
+  if replace(edit @current, tip) is some(previous) and previous.piece != tip.piece {
+    @stop_waiting(tip.piece)
     @start_waiting(previous)
   }
 
-  while @by_time.first() is some((since, run))
+  while @by_time.first() is some((since, piece))
       and is_long_silence(@satellite, tip.stamp.time - since) {
-    if @waiting.get(run)?.stamp.time == since { @stop_waiting(run) }
+    if @waiting.get(piece)?.stamp.time == since { @stop_waiting(piece) }
     _ = @by_time.pop_front()
   }
 }
 
-// Returns none if the run is over.
-pub fn Tips.get(self, run: Size) -> Tip? {
-  if @current?.run == run { return @current }
-  try @waiting.get(run)
+// Returns none if the piece is over.
+pub fn Tips.get(self, piece: Size) -> Tip? {
+  if @current?.piece == piece { return @current }
+  try @waiting.get(piece)
 }
 
 // Visits the tips that this frame is in step with.
@@ -72,6 +72,6 @@ pub fn Tips.each_in_step(self, next: Stamp, visit: fn(Tip)) {
   for laps in -1..=1 {
     middle = phase + laps * @satellite.lap_time()
     near = @by_phase.iter().at_least((middle - tolerance, 0)).less_than((middle + tolerance + 1, 0))
-    for (_, run) in near { visit(@waiting[run]) }
+    for (_, piece) in near { visit(@waiting[piece]) }
   }
 }

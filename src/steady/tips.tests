@@ -1,7 +1,7 @@
 import random
 import ../helpers { aurora, heard }
 
-test "the tips that are found are those that trying every run finds" (seed: u32) {
+test "the tips that are found are those that trying every piece finds" (seed: u32) {
   var rng = random.new(seed)
   satellite = Satellite { ..aurora, wraps_at: each(9, 256) }
   var tips = Tips(satellite), live = List<Tip>(), ms = -5000
@@ -13,9 +13,9 @@ test "the tips that are found are those that trying every run finds" (seed: u32)
     expect found.sorted_by(tip => tip.number)
       == live.filter(tip => counter.step(satellite, tip.stamp, stamp).is_on_time(satellite))
 
-    run = live.get(rng.below(2 * live.size + 1))?.run else turn
-    latest = Tip { run, number: turn, stamp }
+    piece = live.get(rng.below(2 * live.size + 1))?.piece else turn
+    latest = Tip { piece, number: turn, stamp }
     tips.set(latest)
-    live = live.filter(tip => tip.run != run and stamp.time - tip.stamp.time <= 3s) + [latest]
+    live = live.filter(tip => tip.piece != piece and stamp.time - tip.stamp.time <= 3s) + [latest]
   }
 }
