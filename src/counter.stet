@@ -1,4 +1,5 @@
 // Unwraps a repeating counter, using the rough times to tell how many laps it has made.
+import arrays
 import ./frames { Sighting, Stamp }
 import ./satellites { Satellite, nanoseconds }
 
@@ -66,6 +67,19 @@ pub proof fn phases_show_step(satellite: Satellite, from: Stamp, to: Stamp) {
   spec b = to.time.micros() * 1000 - to.counter * satellite.frame_interval
   spec lap = satellite.lap_time()
   distance_around_lap(a, b, lap)
+}
+
+pub data PhaseRange { lowest: i128, highest: i128 }
+
+// The phases of the frames that are in step with this one. They may go past either end of the lap,
+// and come round at the other, so the range is also given a lap earlier and a lap later.
+pub fn phases_in_step(satellite: Satellite, stamp: Stamp) -> [PhaseRange; 3] {
+  own = phase(satellite, stamp)
+  lap = satellite.lap_time()
+  tolerance = nanoseconds(satellite.tolerance)
+  arrays.map([own - lap, own, own + lap], middle => {
+    PhaseRange { lowest: middle - tolerance, highest: middle + tolerance }
+  })
 }
 
 spec fn from_nearest_lap(time: Int, lap: Int) -> Int {

@@ -1,8 +1,11 @@
-// Finds the group that a frame could continue. Garbled counters can make a group of every frame, so
-// trying each group would take quadratic time.
-import ../counter
+// Finds the group that a frame could continue, after a silence of any length. Garbled counters can
+// make a group of every frame, so trying each would take quadratic time.
+//
+// Like Tips, it finds what's in step with a frame by phase. But no group is ever dropped, so even
+// those may be too many to visit. They rank alike for any frame, and so a tree keeps the best.
+import ../counter { PhaseRange }
 import ../frames { Stamp }
-import ../satellites { Satellite, nanoseconds }
+import ../satellites { Satellite }
 
 data Ending { group: Size, time: Moment }
 
@@ -69,10 +72,9 @@ fn Endings.best_under(self, node: Int, before: Moment, barred: [Size]) -> Ending
   better(@best_under(2 * node, before, barred), @best_under(2 * node + 1, before, barred))
 }
 
-fn Endings.best_near(self, phase: i128, before: Moment, barred: [Size]) -> Ending? {
-  tolerance = nanoseconds(@satellite.tolerance)
-  var from = @phases.size + @phases.partition_point(each => each < phase - tolerance)
-  var to = @phases.size + @phases.partition_point(each => each <= phase + tolerance)
+fn Endings.best_within(self, range: PhaseRange, before: Moment, barred: [Size]) -> Ending? {
+  var from = @phases.size + @phases.partition_point(each => each < range.lowest)
+  var to = @phases.size + @phases.partition_point(each => each <= range.highest)
   var best: Ending? = none
   while from < to {
     if from % 2 == 1 { best = better(best, @best_under(from, before, barred)) }
@@ -87,10 +89,9 @@ fn Endings.best_near(self, phase: i128, before: Moment, barred: [Size]) -> Endin
 // The best of the groups whose last frame is earlier than this one, and in step with it, apart
 // from any that are barred.
 pub fn Endings.group_before(self, next: Stamp, barred: [Size] = []) -> Size? {
-  phase = counter.phase(@satellite, next)
   var best: Ending? = none
-  for laps in -1..=1 {
-    best = better(best, @best_near(phase + laps * @satellite.lap_time(), next.time, barred))
+  for phases in counter.phases_in_step(@satellite, next) {
+    best = better(best, @best_within(phases, next.time, barred))
   }
 
   best?.group

@@ -1,4 +1,8 @@
-// The pieces of a steady satellite that may still go on, as its frames are taken in order of time.
+// The pieces that may still go on, as a steady satellite's frames are taken in order of time.
+//
+// Like Endings, it finds what's in step with a frame by phase. But the best piece depends on that
+// frame, so this visits them all, which is cheap since a piece is soon over. And any frame may come
+// to be a tip, whereas Endings needs a slot for each candidate from the start.
 import sorted
 import ../counter
 import ../frames { Stamp }
@@ -67,11 +71,8 @@ pub fn Tips.each_in_step(self, next: Stamp, visit: fn(Tip)) {
   }
 
   if @waiting.is_empty() { return }
-  phase = counter.phase(@satellite, next)
-  tolerance = nanoseconds(@satellite.tolerance)
-  for laps in -1..=1 {
-    middle = phase + laps * @satellite.lap_time()
-    near = @by_phase.iter().at_least((middle - tolerance, 0)).less_than((middle + tolerance + 1, 0))
+  for phases in counter.phases_in_step(@satellite, next) {
+    near = @by_phase.iter().at_least((phases.lowest, 0)).less_than((phases.highest + 1, 0))
     for (_, piece) in near { visit(@waiting[piece]) }
   }
 }
