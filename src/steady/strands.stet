@@ -1,7 +1,5 @@
-// Finds the frames of a steady satellite that belong together, whichever clocks are wrong.
-//
-// A *streak* is frames of one download that are each in step with the one before, by that
-// download's own times. A *strand* is streaks that have frames in common.
+// Finds the strands, whose frames belong together whichever clocks are wrong, and their rivals and
+// kin. The top of steady.stet explains these terms.
 import ../counter
 import ../frames { Frame, Stamp }
 import ../satellites { Satellite, nanoseconds }
