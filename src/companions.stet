@@ -165,3 +165,12 @@ pub fn to_move(found: Archive, chosen: Plan) -> List<io.Entry> {
   staying = names_where(found, chosen, kept: true) + unchecked_names(found)
   choose(found.unindexed, redundant, staying)
 }
+
+// The companions that a command lists and moves. If they're wanted, its messages count them even
+// when there are none.
+pub type Companions { pub readonly are_wanted: Bool, pub readonly files: List<io.Entry> }
+  claim @are_wanted or @files.is_empty()
+
+pub fn Companions.new(found: Archive, chosen: Plan, are_wanted: Bool) -> Companions {
+  Companions { are_wanted, files: if are_wanted { to_move(found, chosen) } else { [] } }
+}

@@ -3,7 +3,7 @@ import cli
 import io
 import system
 import ./archive { Archive }
-import ./companions
+import ./companions { Companions }
 import ./moving { Moved }
 import ./nested
 import ./plan { Plan }
@@ -62,22 +62,25 @@ fn print(text: Str) {
   io.write_stdout(text) catch e { fail unfinished("the output was lost: {e.reason}") }
 }
 
-// The list has the companions that would move.
 fn show_plan(
   folder: io.Folder,
   known: [Satellite],
   with_companions: Bool,
-) -> (Archive, Plan, List<io.Entry>) {
+) -> (Archive, Plan, Companions) {
   found = archive.scan(folder, known)
   chosen = plan.make(found.receptions, found.downloads.map(download => download.stat.size))
-  listed = if with_companions { some(companions.to_move(found, chosen)) } else { none }
+  listed = Companions(found, chosen, are_wanted: with_companions)
   print(report.preview(found, chosen, listed))
-  (found, chosen, listed else [])
+  (found, chosen, listed)
 }
 
-fn tally(moved: Moved, with_companions: Bool) -> Text {
+fn tally(moved: Moved, listed: Companions) -> Text {
   files = report.count(moved.downloads, "file")
-  if with_companions { "{files} and {report.count(moved.companions, "companion")}" } else { files }
+  if listed.are_wanted {
+    "{files} and {report.count(moved.companions, "companion")}"
+  } else {
+    files
+  }
 }
 
 fn fail_if_unchecked(found: Archive) {
@@ -109,9 +112,7 @@ fn prune(path: Path, move_to: Path, with_companions: Bool) {
           receptions == contents.receptions and identical(made, carried_out)
         })
         and any report.preview(_, shown, listed) returned text {
-          identical(shown, carried_out)
-            and taken_along == (listed else [])
-            and print(text) returned _
+          identical(shown, carried_out) and taken_along == listed.files and print(text) returned _
         }
     }
   }
@@ -158,12 +159,12 @@ fn prune(path: Path, move_to: Path, with_companions: Bool) {
   }
 
   inner_locks.check_complete(folder, found) catch e { fail unfinished(e.unquoted()) }
-  moved = moving.move_extras(folder, destination, found.downloads, chosen, listed) catch e {
-    so_far = tally(e.moved, with_companions)
+  moved = moving.move_extras(folder, destination, found.downloads, chosen, listed.files) catch e {
+    so_far = tally(e.moved, listed)
     fail unfinished("stopped after moving {so_far}: {e.cause.unquoted()}")
   }
 
-  print("\nMoved {tally(moved, with_companions)}.\n")
+  print("\nMoved {tally(moved, listed)}.\n")
   fail_if_unchecked(found)
 }
 

@@ -3,6 +3,7 @@ import io
 import printf
 import time
 import ./archive { Archive }
+import ./companions { Companions }
 import ./frames { Disagreement, Sighting }
 import ./gaps { Gap }
 import ./plan { Plan, Survey }
@@ -134,12 +135,11 @@ fn Page.add_doubts(edit self, found: Archive, survey: Survey) {
   }
 }
 
-// `companions` has those that would move, or is none if they weren't asked for.
-pub fn preview(found: Archive, chosen: Plan, companions: List<io.Entry>?) -> Text {
+pub fn preview(found: Archive, chosen: Plan, companions: Companions) -> Text {
   var page = Page {}
   page.add_downloads(found, chosen)
-  if companions is some(listed) { page.add_companions(listed) }
-  page.add_left_alone(found, companions else [])
+  if companions.are_wanted { page.add_companions(companions.files) }
+  page.add_left_alone(found, companions.files)
   for survey in chosen.surveys {
     page.line("")
     page.line("{survey.satellite.name}: {count(survey.frames.size, "distinct good frame")}")
