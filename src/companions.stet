@@ -48,28 +48,6 @@ fn stem(download: [u8]) -> [u8] {
 
 fn ending(path: [u8]) -> [u8] { path[stem(path).size..] }
 
-fn stems_of(downloads: [Text]) -> Set<List<u8>> {
-  claim every download in downloads { result.has(stem(download)) }
-  claim every start in result {
-    any download in downloads { start == stem(download) }
-  }
-
-  var stems = Set<List<u8>>()
-  for download in downloads { stems.add(stem(download)) }
-  stems
-}
-
-fn endings_of(downloads: [Text]) -> Set<List<u8>> {
-  claim every download in downloads { result.has(ending(download)) }
-  claim every end in result {
-    any download in downloads { end == ending(download) }
-  }
-
-  var endings = Set<List<u8>>()
-  for download in downloads { endings.add(ending(download)) }
-  endings
-}
-
 fn has_stem_in(path: [u8], stems: Set<List<u8>>) -> Bool {
   claim result == any start in stems { goes_on_from(path, start) }
 
@@ -90,9 +68,9 @@ fn choose(files: [io.Entry], redundant: [Text], staying: [Text]) -> List<io.Entr
         and every download in staying { not belongs_to(file.name, download) })
   }
 
-  going = stems_of(redundant)
-  held = stems_of(staying)
-  download_endings = endings_of(redundant + staying)
+  going = Set.of(redundant.map(download => copy stem(download)))
+  held = Set.of(staying.map(download => copy stem(download)))
+  download_endings = Set.of((redundant + staying).map(download => copy ending(download)))
   files.filter(file => {
     file.stat.kind is :file
       and not download_endings.has(ending(file.name))
