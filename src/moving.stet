@@ -171,6 +171,81 @@ fn move_companion(
   move_file(source, destination, companion.name)
 }
 
+fn sync_keepers(source: io.Folder, downloads: [Download], chosen: Plan) {
+  for file, download in downloads {
+    if chosen.kept[file] {
+      source.sync(download.name)
+      source.sync(index_name(download.name))
+    }
+  }
+}
+
+fn check_before_moves(
+  source: io.Folder,
+  destination: io.Folder,
+  downloads: [Download],
+  chosen: Plan,
+  companions: [io.Entry],
+) {
+  for file, download in downloads {
+    check_unchanged(source, download)
+    if not chosen.kept[file] { check_room(source, destination, download) }
+  }
+
+  // Their folders are those of their downloads, which were just checked.
+  for companion in companions {
+    check_file_unchanged(source, companion.name, companion.stat)
+    check_name_free(source, destination, companion.name)
+  }
+}
+
+fn move_companions(
+  source: io.Folder,
+  destination: io.Folder,
+  companions: [io.Entry],
+  edit moved: Moved,
+) {
+  var made = Set<Text>()
+  for companion in companions {
+    move_companion(source, destination, companion, edit made)
+    moved.companions += 1
+  }
+}
+
+fn move_redundant(
+  source: io.Folder,
+  destination: io.Folder,
+  downloads: [Download],
+  chosen: Plan,
+  edit moved: Moved,
+) {
+  for file, download in downloads {
+    if chosen.kept[file] { continue }
+    move_download(source, destination, download)
+    moved.downloads += 1
+  }
+}
+
+fn check_after_moves(
+  source: io.Folder,
+  destination: io.Folder,
+  downloads: [Download],
+  chosen: Plan,
+  companions: [io.Entry],
+) {
+  for companion in companions {
+    check_file_arrived(destination, companion.name, companion.stat)
+  }
+
+  for file, download in downloads {
+    if chosen.kept[file] {
+      check_unchanged(source, download)
+    } else {
+      check_arrived(destination, download)
+    }
+  }
+}
+
 spec fn is_among(name: Str, companions: [io.Entry]) -> Bool {
   any companion in companions { name == companion.name }
 }
@@ -182,7 +257,7 @@ spec fn is_let_go(name: Str, downloads: [Download], kept: [Bool]) -> Bool {
 }
 
 // The plan only holds for the files as they were read, and other programs don't take our lock, so
-// it looks at every file before and after.
+// it looks at every file before and after. The claims are in the order of its five stages.
 pub fn move_extras(
   source: io.Folder,
   destination: io.Folder,
@@ -192,47 +267,7 @@ pub fn move_extras(
 ) -> Moved {
   require chosen.kept.size == downloads.size
 
-  // Only a download that the plan lets go is moved.
-  claim before move_download(_, _, moving) {
-    any file, download in downloads { identical(download, moving) and not chosen.kept[file] }
-  }
-
-  claim before io.Folder.rename_new(_, from, to, _, _) {
-    (is_let_go(from, downloads, chosen.kept) or is_among(from, companions)) and to == from
-  }
-
-  claim before io.Folder.remove(_, name, _) {
-    is_let_go(name, downloads, chosen.kept) or is_among(name, companions)
-  }
-
-  // A companion is only known by its download, so an interruption mustn't leave it without one.
-  claim before move_download(_, _, _) {
-    every companion in companions { move_companion(source, destination, companion, _) returned _ }
-  }
-
-  claim if succeeds {
-    every companion in companions {
-      move_companion(source, destination, companion, _) returned _
-        and was_seen_moved(destination, companion.name, companion.stat)
-    }
-  }
-
-  // Nothing moves if a companion has changed, or its name is taken.
-  claim before move_file(_, _, _) {
-    every companion in companions {
-      check_file_unchanged(source, companion.name, companion.stat) returned _
-        and has_room(source, destination, companion.name) returned true
-    }
-  }
-
-  // None of them is passed over.
-  claim if succeeds {
-    every file, download in downloads {
-      chosen.kept[file] or move_download(source, destination, download) returned _
-    }
-  }
-
-  // No file goes until all those that stand in for it would survive a power cut.
+  // 1. No download goes until all those that stand in for it would survive a power cut.
   claim before move_download(_, _, _) {
     every file, download in downloads {
       if chosen.kept[file] {
@@ -242,14 +277,45 @@ pub fn move_extras(
     }
   }
 
-  // What left the archive is what the plan was made from.
-  claim if succeeds {
-    every file, download in downloads { chosen.kept[file] or has_arrived(destination, download) }
-  }
-
-  // Every download is looked at before the first move, and every keeper after the last.
+  // 2. Nothing moves if a download or a companion has changed, or a companion's name is taken.
   claim before move_file(_, _, _) {
     every download in downloads { check_unchanged(source, download) returned _ }
+  }
+
+  claim before move_file(_, _, _) {
+    every companion in companions {
+      check_file_unchanged(source, companion.name, companion.stat) returned _
+        and has_room(source, destination, companion.name) returned true
+    }
+  }
+
+  // 3. The companions go first. One is only known by its download, so an interruption mustn't leave
+  // it without one.
+  claim before move_download(_, _, _) {
+    every companion in companions { move_companion(source, destination, companion, _) returned _ }
+  }
+
+  // 4. Just the downloads that the plan lets go are moved, and none of them is passed over.
+  claim before move_download(_, _, moving) {
+    any file, download in downloads { identical(download, moving) and not chosen.kept[file] }
+  }
+
+  claim if succeeds {
+    every file, download in downloads {
+      chosen.kept[file] or move_download(source, destination, download) returned _
+    }
+  }
+
+  // 5. What left the archive is what the plan was made from, and no keeper has changed meanwhile.
+  claim if succeeds {
+    every companion in companions {
+      move_companion(source, destination, companion, _) returned _
+        and was_seen_moved(destination, companion.name, companion.stat)
+    }
+  }
+
+  claim if succeeds {
+    every file, download in downloads { chosen.kept[file] or has_arrived(destination, download) }
   }
 
   claim if succeeds {
@@ -260,55 +326,22 @@ pub fn move_extras(
     }
   }
 
+  // No stage touches any other file.
+  claim before io.Folder.rename_new(_, from, to, _, _) {
+    (is_let_go(from, downloads, chosen.kept) or is_among(from, companions)) and to == from
+  }
+
+  claim before io.Folder.remove(_, name, _) {
+    is_let_go(name, downloads, chosen.kept) or is_among(name, companions)
+  }
+
   var moved = Moved {}
   {
-    for file, download in downloads {
-      if chosen.kept[file] {
-        source.sync(download.name)
-        source.sync(index_name(download.name))
-      }
-    }
-
-    for file, download in downloads {
-      check_unchanged(source, download)
-      if not chosen.kept[file] { check_room(source, destination, download) }
-    }
-
-    // Their folders are those of their downloads, which were just checked.
-    for companion in companions {
-      check_file_unchanged(source, companion.name, companion.stat)
-      check_name_free(source, destination, companion.name)
-    }
-
-    var made = Set<Text>()
-    for companion in companions {
-      move_companion(source, destination, companion, edit made)
-      moved.companions += 1
-    }
-
-    for file, download in downloads {
-      if chosen.kept[file] { continue }
-      move_download(source, destination, download)
-      moved.downloads += 1
-    }
-
-    for companion in companions {
-      check_file_arrived(destination, companion.name, companion.stat)
-    }
-
-    for file, download in downloads {
-      invariant after move_download(_, _, _) returned _ {
-        every done in 0..file {
-          if chosen.kept[done] { check_unchanged(source, downloads[done]) returned _ }
-        }
-      }
-
-      if chosen.kept[file] {
-        check_unchanged(source, download)
-      } else {
-        check_arrived(destination, download)
-      }
-    }
+    sync_keepers(source, downloads, chosen)
+    check_before_moves(source, destination, downloads, chosen, companions)
+    move_companions(source, destination, companions, edit moved)
+    move_redundant(source, destination, downloads, chosen, edit moved)
+    check_after_moves(source, destination, downloads, chosen, companions)
   } catch cause {
     fail Stopped { cause, moved }
   }
