@@ -1,5 +1,4 @@
 // Unwraps a repeating counter, using the rough times to tell how many laps it has made.
-import arrays
 import ./frames { Sighting, Stamp }
 import ./satellites { Satellite, nanoseconds }
 
@@ -71,15 +70,21 @@ pub proof fn phases_show_step(satellite: Satellite, from: Stamp, to: Stamp) {
 
 pub data PhaseRange { lowest: i128, highest: i128 }
 
+fn PhaseRange.around(middle: i128, reach: i128) -> PhaseRange {
+  PhaseRange { lowest: middle - reach, highest: middle + reach }
+}
+
 // The phases of the frames that are in step with this one. They may go past either end of the lap,
 // and come round at the other, so the range is also given a lap earlier and a lap later.
 pub fn phases_in_step(satellite: Satellite, stamp: Stamp) -> [PhaseRange; 3] {
   own = phase(satellite, stamp)
   lap = satellite.lap_time()
   tolerance = nanoseconds(satellite.tolerance)
-  arrays.map([own - lap, own, own + lap], middle => {
-    PhaseRange { lowest: middle - tolerance, highest: middle + tolerance }
-  })
+  [
+    PhaseRange.around(own - lap, tolerance),
+    PhaseRange.around(own, tolerance),
+    PhaseRange.around(own + lap, tolerance),
+  ]
 }
 
 spec fn from_nearest_lap(time: Int, lap: Int) -> Int {
